@@ -1,0 +1,24 @@
+# Notes
+
+## Open questions
+SPEC.md calls the dialect made-up and doesn't define it, so README.md does. These choices need the
+owner's eye.
+
+- **Is this the dialect that the backend writes?** A fare's name comes before its amount, so
+  `Y26450.00` can be divided in several ways, and that is what the total settles. Every amount has
+  two decimals, whatever the currency.
+- **Should carriers be checked?** SPEC.md only asks that the cities follow the itinerary, and a
+  codeshare has two carriers. So the itinerary has none, and the line's are returned as they stand.
+- **Can a side trip have a side trip?** Not here: brackets don't nest.
+- **May the search give up?** Matching a total is a subset-sum problem, so a short line could hold up
+  a booking for hours. SPEC.md gives no limit, so the caller passes one. A line that reaches it is
+  reported as too complex, even if one reading had been found.
+
+## Rules that must always hold
+1. The amounts that I'm shown add up to the stated total, to the cent.
+2. The cities that I'm shown are my itinerary's, in its order.
+3. Each of my flights is paid for by exactly one fare.
+4. I'm never shown a guess: a line with two readings is reported as ambiguous, and a line with one is
+   explained.
+5. My receipt never divides an amount or a city code, loses nothing, and fits the paper.
+6. No line or itinerary, however garbled, crashes or hangs the booking backend.
