@@ -1,0 +1,141 @@
+// How the pieces of a line are spelled. Spaces are optional, so the same bytes can often be read as
+// several pieces, and nothing here chooses among them.
+
+// Three capital letters.
+pub type City = [u8; 3]
+
+// Two capital letters or digits, of which at least one is a letter.
+pub type Carrier = [u8; 2]
+
+// Three capital letters.
+pub type Currency = [u8; 3]
+
+pub type Amount = Decimal(2)
+
+pub data Hop { carrier: Carrier, to: City, is_connection: Bool }
+pub data Crossing { to: City, is_in_fare: Bool }
+pub data Fare { name: Text, amount: Amount }
+
+pub type Piece =
+  | origin(City)
+  | flight(Hop)
+  | gap(Crossing)
+  | surcharge(Amount)
+  | fare(Fare)
+  | open_side_trip
+  | close_side_trip
+
+// A piece that some text may begin with, and the text that would be left after it.
+pub data Candidate { piece: Piece, rest: [u8] }
+
+// The end of a line, as in `USD450.00END`.
+pub data Total { currency: Currency, amount: Amount }
+
+const max_fare_name_size = 8
+const digits = ascii_set("0123456789")
+const digits_and_point = ascii_set("0123456789.")
+
+// Returns what the piece adds to the total.
+pub fn Piece.amount(self) -> Amount {
+  match self {
+    :surcharge(amount) => amount
+    :fare(fare) => fare.amount
+    :origin(_) | :flight(_) | :gap(_) | :open_side_trip | :close_side_trip => 0
+  }
+}
+
+// Returns every piece that the text may begin with.
+pub fn candidates(text: [u8]) -> List<Candidate> {
+  var found = List<Candidate>()
+  if read_code(text) is some((city, rest)) { found.push(Candidate { piece: :origin(city), rest }) }
+  if read_flight(text) is some(flight) { found.push(flight) }
+  if read_gap(text) is some(gap) { found.push(gap) }
+  if read_surcharge(text) is some(surcharge) { found.push(surcharge) }
+  if after(text, "(") is some(rest) { found.push(Candidate { piece: :open_side_trip, rest }) }
+  if after(text, ")") is some(rest) { found.push(Candidate { piece: :close_side_trip, rest }) }
+
+  for name_size in 0..=max_fare_name_size {
+    if read_fare(text, name_size) is some(fare) { found.push(fare) }
+  }
+
+  found
+}
+
+// Returns the part of the line before its total, and that total. A currency ends in a letter, so
+// there's only one way to read it.
+pub fn cut_total(line: [u8]) -> ([u8], Total)? {
+  before_end = (try line.trim_end().strip_suffix("END")).trim_end()
+  last_other = try before_end.find_last_where(byte => not digits_and_point.has(byte))
+  (amount, extra) = try read_amount(before_end[last_other + 1..])
+  if not extra.is_empty() { return none }
+
+  before_amount = before_end[..=last_other].trim_end()
+  (currency, _) = try read_code(before_amount.last_items(3))
+  (try before_amount.strip_suffix(currency), Total { currency, amount })
+}
+
+pub fn is_code(code: [u8; 3]) -> Bool { code.all(is_capital) }
+
+fn is_capital(byte: u8) -> Bool { byte is 'A'..='Z' }
+
+fn is_capital_or_digit(byte: u8) -> Bool { is_capital(byte) or byte.is_digit() }
+
+// Each reader below skips the spaces after what it has read, so none begins at a space.
+
+fn after(text: [u8], mark: [u8]) -> [u8]? { (try text.strip_prefix(mark)).trim_start() }
+
+fn read_code(text: [u8]) -> ([u8; 3], [u8])? {
+  [a, b, c, ..] = text else return none
+  if not is_code([a, b, c]) { return none }
+  ([a, b, c], text[3..].trim_start())
+}
+
+fn read_carrier(text: [u8]) -> (Carrier, [u8])? {
+  [a, b, ..] = text else return none
+  if not [a, b].all(is_capital_or_digit) or not [a, b].any(is_capital) { return none }
+  ([a, b], text[2..].trim_start())
+}
+
+// A leading zero is refused, or `Y2050.00` would be 50.00 under both the names Y2 and Y20, and no
+// total could settle it.
+fn read_amount(text: [u8]) -> (Amount, [u8])? {
+  point = text.skip(0, digits)
+  if point == 0 or (point > 1 and text[0] == '0') { return none }
+  ['.', tenths, hundredths, ..] = text[point..] else return none
+  if not tenths.is_digit() or not hundredths.is_digit() { return none }
+
+  end = point + 3
+  (try Amount.read(try text[..end].utf8()), text[end..].trim_start())
+}
+
+fn read_flight(text: [u8]) -> Candidate? {
+  (carrier, after_carrier) = try read_carrier(text)
+  after_mark = after(after_carrier, "X/")
+  (to, rest) = try read_code(after_mark else after_carrier)
+  Candidate { piece: :flight(Hop { carrier, to, is_connection: after_mark is not none }), rest }
+}
+
+fn read_gap(text: [u8]) -> Candidate? {
+  (to, rest) = try read_code(try (after(text, "//") else after(text, "/-")))
+  Candidate { piece: :gap(Crossing { to, is_in_fare: text.starts_with("//") }), rest }
+}
+
+fn read_surcharge(text: [u8]) -> Candidate? {
+  (amount, rest) = try read_amount(try after(text, "Q"))
+  Candidate { piece: :surcharge(amount), rest }
+}
+
+fn read_fare(text: [u8], name_size: Size) -> Candidate? {
+  if name_size > text.size { return none }
+  name = text[..name_size]
+  if not is_fare_name(name) { return none }
+
+  (amount, rest) = try read_amount(text[name_size..].trim_start())
+  Candidate { piece: :fare(Fare { name: try name.utf8(), amount }), rest }
+}
+
+// A fare needn't have a name. It can't be named Q, or it would be spelled just like a surcharge.
+fn is_fare_name(name: [u8]) -> Bool {
+  first = name.first() else return true
+  is_capital(first) and name.all(is_capital_or_digit) and name != "Q"
+}
