@@ -1,0 +1,25 @@
+// Short ways for tests to write itineraries and pieces.
+
+import ./dialect { City, Piece }
+import ./route { Flight }
+
+pub fn city(code: Str) -> City { [code[0], code[1], code[2]] }
+
+// In "LON-NYC-BOS CHI-LON" there are three flights, and a gap between BOS and CHI.
+pub fn itinerary(text: Str) -> List<Flight> {
+  var flights = List<Flight>()
+  for stretch in text.words() {
+    cities = stretch.split('-').map(city)
+    for i in 1..cities.size { flights.push(Flight { from: cities[i - 1], to: cities[i] }) }
+  }
+
+  flights
+}
+
+// Reads pieces that have commas between them, as in "LON, BA NYC, Y 1.00".
+pub fn pieces(text: Str) -> List<Piece> {
+  text.split(',').map(part => {
+    whole = dialect.candidates(part.trim()).filter(candidate => candidate.rest.is_empty())
+    (whole.first() else panic("{part} isn't a piece")).piece
+  })
+}
