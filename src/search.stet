@@ -1,0 +1,45 @@
+// Uses the stated total to choose among a line's divisions.
+
+import ./budget { Budget }
+import ./dialect { Piece }
+import ./lattice { Lattice, Link }
+
+// The question of whether a path from the start to `node` adds up to `sum`, in hundredths.
+data Goal { node: Size, sum: Int }
+
+// A goal that the search is working on. `found_before` is how many divisions it had when it began.
+data Attempt { goal: Goal, links_tried: Size = 0, found_before: Size }
+
+// Returns the divisions that add up to `total` hundredths. It stops at two, since that's enough to
+// make the line ambiguous.
+//
+// It works back from the line's end. It keeps its own stack, because the line decides the depth and
+// the stack of a C thread may be small.
+pub fn matching_divisions(lattice: Lattice, total: Int, edit budget: Budget) -> List<List<Piece>> {
+  var found = List<List<Piece>>(), hopeless = Set<Goal>()
+  var attempts: List<Attempt> = [
+    Attempt { goal: Goal { node: lattice.nodes.size - 1, sum: total }, found_before: 0 },
+  ]
+
+  // These are the pieces between the attempts, so the line's last piece comes first.
+  var trail = List<Piece>()
+
+  while found.size < 2 and attempts.pop() is some(attempt) {
+    link = lattice.nodes[attempt.goal.node].get(attempt.links_tried) else {
+      if attempt.goal == Goal { node: 0, sum: 0 } { found.push(trail.reversed()) }
+      if found.size == attempt.found_before { hopeless.add(attempt.goal) }
+      _ = trail.pop()
+      continue
+    }
+
+    budget.spend_step()
+    attempts.push(Attempt { ..attempt, links_tried: attempt.links_tried + 1 })
+    goal = Goal { node: link.from, sum: attempt.goal.sum - link.piece.amount().units }
+    if goal.sum >= 0 and not hopeless.has(goal) {
+      attempts.push(Attempt { goal, found_before: found.size })
+      trail.push(link.piece)
+    }
+  }
+
+  found
+}
