@@ -1,1 +1,75 @@
 // Explains the fare calculation line of an air ticket, for a booking backend in C.
+
+import ./src/budget { Budget, OutOfSteps }
+import ./src/dialect { Amount }
+import ./src/lattice { Stuck }
+import ./src/reading { Reading }
+import ./src/route { Flight }
+import ./src/search
+
+// A value for `max_steps` that's far more than a real ticket needs.
+export const default_max_steps = 1_000_000
+
+// Two readings that both pass. There may be more.
+pub data Rivals { first: Reading, second: Reading }
+
+pub type Problem =
+  | no_flights
+  // The flight at this index has a city code that isn't three capital letters.
+  | bad_flight(Size)
+  // The line doesn't end with a currency, a total and END.
+  | no_total
+  // At this offset in bytes, the line stops following the dialect or the itinerary.
+  | unreadable(Size)
+  // The line follows the itinerary, but no reading of it adds up to this, its stated total.
+  | wrong_total(Amount)
+  | ambiguous(Rivals)
+  // `max_steps` ran out before the line was settled.
+  | too_complex
+
+// Says what's wrong, in a sentence for a log or for staff.
+export fn Problem.message(self) -> Text {
+  match self {
+    :no_flights => "the itinerary has no flights"
+    :bad_flight(index) => "the flight at index {index} has a code that isn't three capital letters"
+    :no_total => "the line doesn't end with a currency, a total and END"
+    :unreadable(at) => "the line stops following the dialect or the itinerary at offset {at}"
+    :wrong_total(total) => "no reading of the line adds up to {total}"
+    :ambiguous(_) => "the line is ambiguous: more than one reading adds up to its total"
+    :too_complex => "the line couldn't be settled within max_steps"
+  }
+}
+
+// Returns the only reading of the line that follows the itinerary and adds up to the stated total.
+// The line may hold any bytes. `max_steps` limits the time and memory that the call takes.
+export fn explain(line: [u8], itinerary: [Flight], max_steps: Int = default_max_steps) -> Reading
+    fails Problem {
+  if itinerary.is_empty() { fail :no_flights }
+  if itinerary.find_where(flight => not flight.has_valid_codes()) is some(index) {
+    fail :bad_flight(index)
+  }
+
+  (body, total) = dialect.cut_total(line) else fail :no_total
+  var budget = Budget(max_steps)
+  divisions = {
+    search.matching_divisions(
+      lattice.build(body, itinerary, edit budget),
+      total.amount.units,
+      edit budget,
+    )
+  } catch e {
+    match e {
+      Stuck(stuck) => fail :unreadable(stuck.at)
+      OutOfSteps(_) => fail :too_complex
+    }
+  }
+
+  match divisions {
+    [] => fail :wrong_total(total.amount)
+    [only] => reading.assemble(only, total)
+    [first, second, ..] => fail :ambiguous(Rivals {
+      first: reading.assemble(first, total),
+      second: reading.assemble(second, total),
+    })
+  }
+}

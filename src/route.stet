@@ -6,6 +6,8 @@ import ./dialect { City, Crossing, Hop, Piece }
 // the passenger goes there overland.
 pub data Flight { from: City, to: City }
 
+pub fn Flight.has_valid_codes(self) -> Bool { dialect.is_code(@from) and dialect.is_code(@to) }
+
 type Journey =
   | not_begun
   | may_end

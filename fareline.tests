@@ -1,0 +1,89 @@
+import ./src/helpers { city, itinerary }
+import ./src/reading { Gap, Journey, Leg, Surcharge }
+
+// Lists each amount with the flights that it covers.
+fn Reading.summary(self) -> Text {
+  fares = @journeys.map(journey => "{journey.fare_name} {journey.amount} {journey.flights}")
+  surcharges = @surcharges.map(surcharge => "Q {surcharge.amount} [{surcharge.flight}]")
+  (fares + surcharges).join("; ")
+}
+
+fn summary(line: Str, route: Str) -> Text { explain(line, itinerary(route)).summary() }
+
+test "a cramped line is explained in full" {
+  line = "LONBAX/NYCQ25.00AACHI//DENUALONY26450.00USD475.00END"
+  found = explain(line, itinerary("LON-NYC-CHI DEN-LON"))
+  (lon, nyc, chi, den) = (city("LON"), city("NYC"), city("CHI"), city("DEN"))
+
+  expect found.legs == [
+    Leg { carrier: ['B', 'A'], from: lon, to: nyc, is_connection: true },
+    Leg { carrier: ['A', 'A'], from: nyc, to: chi, is_connection: false },
+    Leg { carrier: ['U', 'A'], from: den, to: lon, is_connection: false },
+  ]
+  expect found.gaps == [Gap { from: chi, to: den, next_flight: 2, is_in_fare: true }]
+  expect found.journeys == [
+    Journey {
+      from: lon,
+      to: lon,
+      flights: [0, 1, 2],
+      fare_name: "Y26",
+      amount: 450,
+      is_side_trip: false,
+    },
+  ]
+  expect found.surcharges == [Surcharge { flight: 0, amount: 25 }]
+  expect found.currency == ['U', 'S', 'D'] and found.total == 475
+}
+
+test "the total settles where a fare's name ends" {
+  expect summary("LONBANYCY26450.00USD450.00END", "LON-NYC") == "Y26 450.00 [0]"
+  expect summary("LONBANYCY26450.00USD6450.00END", "LON-NYC") == "Y2 6450.00 [0]"
+  expect summary("LONBANYCY26450.00USD0.00END", "LON-NYC") == "Y2645 0.00 [0]"
+}
+
+test "the total settles whether an amount is a surcharge or a fare" {
+  body = "LONBANYCQ25.00AACHIY 400.00"
+  expect summary("{body}USD425.00END", "LON-NYC-CHI") == "Y 400.00 [0, 1]; Q 25.00 [0]"
+  expect summary("{body}USD405.00END", "LON-NYC-CHI") == "Q2 5.00 [0]; Y 400.00 [1]"
+}
+
+test "a fare skips the side trips on its way" {
+  line = "LONBABKK(TGHKTM51.00TGBKKM62.00)(/-DMKFDBKK7.00)QFSYDJ900.00NUC1020.00END"
+  found = explain(line, itinerary("LON-BKK-HKT-BKK DMK-BKK-SYD"))
+  expect found.summary() == "M 51.00 [1]; M 62.00 [2];  7.00 [3]; J 900.00 [0, 4]"
+  expect found.journeys.map(journey => journey.is_side_trip) == [true, true, true, false]
+  expect found.journeys[3].from == city("LON") and found.journeys[3].to == city("SYD")
+  expect found.gaps
+    == [Gap { from: city("BKK"), to: city("DMK"), next_flight: 3, is_in_fare: false }]
+}
+
+test "a line with two readings is ambiguous, until a space settles it" {
+  flights = itinerary("LON-NYC-LON")
+  expect explain("LONBANYCY1375.00BALONY1375.00USD1750.00END", flights) fails :ambiguous(_)
+  _ = explain("LONBANYCY1375.00BALONY1375.00USD1750.00END", flights) catch :ambiguous(rivals) {
+    expect [rivals.first.summary(), rivals.second.summary()].sorted()
+      == ["Y 1375.00 [0]; Y1 375.00 [1]", "Y1 375.00 [0]; Y 1375.00 [1]"]
+  }
+
+  expect explain("LONBANYCY1 375.00BALONY1375.00USD1750.00END", flights) succeeds
+}
+
+test "each kind of bad input has its own problem" {
+  line = "LONBANYCY450.00USD450.00END"
+  flights = itinerary("LON-NYC")
+  expect explain(line, []) fails :no_flights
+  expect explain(line, itinerary(each("LON-NYC-chi", "LON-NYC N1C-CHI"))) fails :bad_flight(1)
+  expect explain(each("", "LONBANYCY450.00"), flights) fails :no_total
+  expect explain(line, itinerary("LON-BOS")) fails :unreadable(3)
+  expect explain("LONBANYCY450.00USD450.01END", flights) fails :wrong_total(450.01)
+  expect explain(line, flights, 1) fails :too_complex
+}
+
+test "amounts near the limit of 64 bits don't wrap around to the total" {
+  most = "92233720368547758.07"
+  expect summary("LON BA NYC {most} USD{most}END", "LON-NYC") == " {most} [0]"
+  expect explain(
+    "LON BA NYC Q{most} Q{most} Y 0.02 USD0.00END",
+    itinerary("LON-NYC"),
+  ) fails :wrong_total(0)
+}

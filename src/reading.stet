@@ -1,0 +1,93 @@
+// What one division of a line means. A flight is known by its index in the itinerary.
+
+import ./dialect { Amount, Carrier, City, Currency, Piece, Total }
+
+// A flight, as the line gives it. At a connection the passenger only changes planes.
+pub data Leg { carrier: Carrier, from: City, to: City, is_connection: Bool }
+
+// A stretch that the passenger crosses overland, before the flight `next_flight`. It's either
+// inside a journey or between two.
+pub data Gap { from: City, to: City, next_flight: Size, is_in_fare: Bool }
+
+// One fare, and the flights that it covers, in order. Those skip any side trip on the way.
+pub data Journey {
+  from: City,
+  to: City,
+  flights: List<Size>,
+  // This is empty if the line gives none.
+  fare_name: Text,
+  amount: Amount,
+  is_side_trip: Bool,
+}
+
+// An amount that's charged for one flight, on top of its fare.
+pub data Surcharge { flight: Size, amount: Amount }
+
+// An explained line. Each list is in the line's order, so a side trip's journeys come before the
+// journey that it interrupts.
+pub data Reading {
+  // There's one for each flight of the itinerary.
+  legs: List<Leg> = [],
+  gaps: List<Gap> = [],
+  journeys: List<Journey> = [],
+  surcharges: List<Surcharge> = [],
+  currency: Currency,
+  total: Amount,
+}
+
+// The pieces have to be a whole division, as route.stet allows them.
+pub fn assemble(pieces: [Piece], total: Total) -> Reading {
+  var reading = Reading { currency: total.currency, total: total.amount }
+  var city: City = [0; 3], is_side_trip = false
+
+  // These are the flights that await a fare, and the main route's while a side trip interrupts it.
+  var unpaid = List<Size>(), interrupted = List<Size>()
+
+  for piece in pieces {
+    match piece {
+      :origin(origin) => city = origin
+      :flight(hop) => {
+        unpaid.push(reading.legs.size)
+        reading.legs.push(Leg {
+          carrier: hop.carrier,
+          from: city,
+          to: hop.to,
+          is_connection: hop.is_connection,
+        })
+
+        city = hop.to
+      }
+      :gap(crossing) => {
+        next_flight = reading.legs.size
+        reading.gaps.push(Gap {
+          from: city,
+          to: crossing.to,
+          next_flight,
+          is_in_fare: crossing.is_in_fare,
+        })
+
+        city = crossing.to
+      }
+      :surcharge(amount) => {
+        reading.surcharges.push(Surcharge { flight: reading.legs.size - 1, amount })
+      }
+      :fare(fare) => {
+        flights = replace(edit unpaid, [])
+        reading.journeys.push(Journey {
+          from: reading.legs[flights[0]].from,
+          to: reading.legs[flights[flights.size - 1]].to,
+          flights,
+          fare_name: fare.name,
+          amount: fare.amount,
+          is_side_trip,
+        })
+      }
+      :open_side_trip | :close_side_trip => {
+        swap(edit unpaid, edit interrupted)
+        is_side_trip = piece is :open_side_trip
+      }
+    }
+  }
+
+  reading
+}
