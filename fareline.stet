@@ -4,6 +4,7 @@ import ./src/budget { Budget, OutOfSteps }
 import ./src/dialect { Amount }
 import ./src/lattice { Stuck }
 import ./src/reading { Reading }
+import ./src/receipt { TooNarrow }
 import ./src/route { Flight }
 import ./src/search
 
@@ -72,4 +73,11 @@ export fn explain(line: [u8], itinerary: [Flight], max_steps: Int = default_max_
       second: reading.assemble(second, total),
     })
   }
+}
+
+// Returns the reading's `spaced_line` in rows of at most `width` characters, with a line feed
+// between rows. It never divides an amount or a city code, so it fails if the paper is too narrow
+// for one.
+export fn wrap_for_receipt(explained: Reading, width: Int) -> Text fails TooNarrow {
+  receipt.wrap(explained.spaced_line, width)
 }

@@ -87,3 +87,12 @@ test "amounts near the limit of 64 bits don't wrap around to the total" {
     itinerary("LON-NYC"),
   ) fails :wrong_total(0)
 }
+
+test "a receipt is the line, spaced and wrapped, and reads back the same" {
+  flights = itinerary("LON-NYC-CHI DEN-LON")
+  found = explain("LONBAX/NYCQ25.00AACHI//DENUALONY26450.00USD475.00END", flights)
+  wrapped = wrap_for_receipt(found, 20)
+  expect wrapped == "LON BA X/NYC Q25.00\nAA CHI //DEN UA LON\nY26 450.00 USD475.00\nEND"
+  expect explain(wrapped, flights) == found
+  expect wrap_for_receipt(found, 8) fails TooNarrow { needed: 9 }
+}

@@ -1,6 +1,7 @@
 // What one division of a line means. A flight is known by its index in the itinerary.
 
 import ./dialect { Amount, Carrier, City, Currency, Piece, Total }
+import ./receipt
 
 // A flight, as the line gives it. At a connection the passenger only changes planes.
 pub data Leg { carrier: Carrier, from: City, to: City, is_connection: Bool }
@@ -33,11 +34,14 @@ pub data Reading {
   surcharges: List<Surcharge> = [],
   currency: Currency,
   total: Amount,
+  // The line with spaces between its pieces. Written this way, it's never ambiguous.
+  spaced_line: Text,
 }
 
 // The pieces have to be a whole division, as route.stet allows them.
 pub fn assemble(pieces: [Piece], total: Total) -> Reading {
-  var reading = Reading { currency: total.currency, total: total.amount }
+  spaced_line = receipt.spaced_line(pieces, total)
+  var reading = Reading { currency: total.currency, total: total.amount, spaced_line }
   var city: City = [0; 3], is_side_trip = false
 
   // These are the flights that await a fare, and the main route's while a side trip interrupts it.
