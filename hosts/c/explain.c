@@ -1,0 +1,105 @@
+// A small caller. It explains one line, and prints it wrapped for a receipt.
+#include <errno.h>
+#include <inttypes.h>
+#include <stdio.h>
+#include <stdlib.h>
+#include <string.h>
+#include "fareline.h"
+
+enum { EXPLAINED, REFUSED, BAD_USAGE };
+
+static void print_amount(fareline_Decimal2 hundredths) {
+  printf("%8" PRId64 ".%02" PRId64 "  ", hundredths / 100, hundredths % 100);
+}
+
+static void print_flight(const fareline_Leg *leg) {
+  printf("%.2s %.3s-%.3s", leg->carrier.data, leg->from.data, leg->to.data);
+}
+
+static void print_journey(const fareline_Journey *journey, const fareline_Leg *legs) {
+  print_amount(journey->amount);
+  printf(journey->is_side_trip ? "side trip fare " : "fare ");
+  if (journey->fare_name.size) printf("%.*s ", (int)journey->fare_name.size, journey->fare_name.data);
+  for (size_t i = 0; i < journey->flights.size; i++) {
+    printf(i == 0 ? "for " : ", ");
+    print_flight(&legs[journey->flights.data[i]]);
+  }
+  printf("\n");
+}
+
+static void print_reading(const fareline_Reading *reading) {
+  for (size_t i = 0; i < reading->journeys.size; i++) {
+    print_journey(&reading->journeys.data[i], reading->legs.data);
+  }
+  for (size_t i = 0; i < reading->surcharges.size; i++) {
+    print_amount(reading->surcharges.data[i].amount);
+    printf("surcharge on ");
+    print_flight(&reading->legs.data[reading->surcharges.data[i].flight]);
+    printf("\n");
+  }
+  print_amount(reading->total);
+  printf("total in %.3s\n", reading->currency.data);
+  for (size_t i = 0; i < reading->gaps.size; i++) {
+    printf("Overland from %.3s to %.3s\n", reading->gaps.data[i].from.data, reading->gaps.data[i].to.data);
+  }
+}
+
+static int print_receipt(const fareline_Reading *reading, int64_t width) {
+  fareline_TextOrTooNarrow wrapped = fareline_wrap_for_receipt(reading, width);
+  if (wrapped.kind == fareline_TextOrTooNarrow_failed) {
+    fprintf(stderr, "the receipt needs a width of %" PRId64 "\n", wrapped.failed.needed);
+    return REFUSED;
+  }
+  printf("\n%.*s\n", (int)wrapped.ok.size, wrapped.ok.data);
+  fareline_drop_Text(&wrapped.ok);
+  return EXPLAINED;
+}
+
+static void report_text(fareline_Text text) { fprintf(stderr, "%.*s\n", (int)text.size, text.data); }
+
+static void report_problem(const fareline_Problem *problem) {
+  fareline_Text message = fareline_Problem_message(problem);
+  report_text(message);
+  fareline_drop_Text(&message);
+  if (problem->kind == fareline_Problem_ambiguous) {
+    report_text(problem->ambiguous.first.spaced_line);
+    report_text(problem->ambiguous.second.spaced_line);
+  }
+}
+
+static int explain(const char *line, fareline_FlightSlice itinerary, int64_t width) {
+  fareline_Bytes bytes = {(const uint8_t *)line, strlen(line)};
+  fareline_ReadingOrProblem result = fareline_explain(bytes, itinerary, fareline_default_max_steps);
+  if (result.kind == fareline_ReadingOrProblem_failed) {
+    report_problem(&result.failed);
+    fareline_drop_Problem(&result.failed);
+    return REFUSED;
+  }
+  print_reading(&result.ok);
+  int status = print_receipt(&result.ok, width);
+  fareline_drop_Reading(&result.ok);
+  return status;
+}
+
+static int usage(void) {
+  fprintf(stderr, "usage: explain WIDTH LINE FROM-TO...\n");
+  return BAD_USAGE;
+}
+
+int main(int argc, char **argv) {
+  if (argc < 4) return usage();
+  char *end;
+  errno = 0;
+  int64_t width = strtoll(argv[1], &end, 10);
+  if (errno || end == argv[1] || *end) return usage();
+
+  size_t count = (size_t)argc - 3;
+  fareline_Flight flights[count];
+  for (size_t i = 0; i < count; i++) {
+    const char *flight = argv[3 + i];
+    if (strlen(flight) != 7 || flight[3] != '-') return usage();
+    memcpy(flights[i].from.data, flight, 3);
+    memcpy(flights[i].to.data, flight + 4, 3);
+  }
+  return explain(argv[2], (fareline_FlightSlice){flights, count}, width);
+}

@@ -1,0 +1,45 @@
+#!/bin/sh
+# Checks what the small caller prints. Its argument is the built program.
+set -eu
+program=$1
+
+# Expects an exit status, and the text on standard input as all that's printed.
+check() {
+  wanted_status=$1
+  shift
+  wanted=$(cat)
+  status=0
+  printed=$("$program" "$@" 2>&1) || status=$?
+  if [ "$status" != "$wanted_status" ] || [ "$printed" != "$wanted" ]; then
+    printf 'FAILED: explain %s\nIt exited with %s, and printed:\n%s\n' "$*" "$status" "$printed"
+    exit 1
+  fi
+}
+
+check 0 32 'LONBAX/DXBQ25.00EKBKK(TGHKTTGBKKM14180.00)QFSYD//MELQFLONY261450.00USD1655.00END' \
+  LON-DXB DXB-BKK BKK-HKT HKT-BKK BKK-SYD MEL-LON <<'END_OF_OUTPUT'
+     180.00  side trip fare M14 for TG BKK-HKT, TG HKT-BKK
+    1450.00  fare Y26 for BA LON-DXB, EK DXB-BKK, QF BKK-SYD, QF MEL-LON
+      25.00  surcharge on BA LON-DXB
+    1655.00  total in USD
+Overland from SYD to MEL
+
+LON BA X/DXB Q25.00 EK BKK (TG
+HKT TG BKK M14 180.00) QF SYD
+//MEL QF LON Y26 1450.00
+USD1655.00 END
+END_OF_OUTPUT
+
+check 1 32 LONBANYCY1375.00BALONY1375.00USD1750.00END LON-NYC NYC-LON <<'END_OF_OUTPUT'
+the line is ambiguous: more than one reading adds up to its total
+LON BA NYC Y1 375.00 BA LON Y 1375.00 USD1750.00 END
+LON BA NYC Y 1375.00 BA LON Y1 375.00 USD1750.00 END
+END_OF_OUTPUT
+
+line=LONBANYCY450.00USD450.00END
+echo "no reading of the line adds up to 451.00" | check 1 32 LONBANYCY450.00USD451.00END LON-NYC
+echo "the line stops following the dialect or the itinerary at offset 3" | check 1 32 $line LON-BOS
+echo "the flight at index 0 has a code that isn't three capital letters" | check 1 32 $line LON-nyc
+echo "the line doesn't end with a currency, a total and END" | check 1 32 "" LON-NYC
+echo "usage: explain WIDTH LINE FROM-TO..." | check 2 32 $line LONNYC
+echo "usage: explain WIDTH LINE FROM-TO..." | check 2 wide $line LON-NYC
