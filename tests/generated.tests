@@ -1,0 +1,156 @@
+// Tries the library on made-up tickets, whose codes and names are chosen to look like each other.
+
+import random { Rng }
+import ../fareline { explain, wrap_for_receipt }
+import ../src/helpers { city }
+import ../src/reading { Reading }
+import ../src/route { Flight }
+import ./model
+
+const cities: List<Text> = ["LAX", "QQQ", "END"]
+const carriers: List<Text> = ["AA", "Q2", "9W", "XQ"]
+const names: List<Text> = ["", "Y", "Y1", "Y1", "Q1", "AAQQQ", "Q2LAXQ"]
+const amounts: List<Int> = [0, 150, 1150, 1150, 1000]
+const strays: List<Text> = ["(", ")", "X/", "//LAX", "/-QQQ", "Q1.00", "1.00", "AALAX", "0", "."]
+
+// A line without its total, as the parts that may have spaces between them.
+type Ticket { parts: List<Text>, flights: List<(Text, Text)> = [], here: Text, cents: Int = 0 }
+
+fn pick<T: Copy>(edit rng: Rng, items: [T]) -> T { items[rng.below(items.size)] }
+
+fn decimal(cents: Int) -> Text { "{cents / 100}.{(cents % 100).zero_pad(2)}" }
+
+fn Ticket.charge(edit self, edit rng: Rng, name: Str) {
+  cents = pick(edit rng, amounts)
+  @parts.append([name, decimal(cents)])
+  @cents += cents
+}
+
+fn Ticket.fly(edit self, edit rng: Rng, to: Str, may_connect: Bool) {
+  @parts.push(pick(edit rng, carriers))
+  if may_connect and rng.chance(0.4) { @parts.push("X/") }
+  @parts.push(to)
+  @flights.push((@here, to))
+  @here = to
+  if rng.chance(0.25) { @charge(edit rng, "Q") }
+}
+
+fn Ticket.maybe_cross(edit self, edit rng: Rng, mark: Str) {
+  to = pick(edit rng, cities)
+  if to == @here or rng.chance(0.6) { return }
+  @parts.append([mark, to])
+  @here = to
+}
+
+fn Ticket.maybe_side_trip(edit self, edit rng: Rng) {
+  if rng.chance(0.8) { return }
+  fork = copy @here
+  @parts.push("(")
+  if rng.chance(0.5) { @fly(edit rng, pick(edit rng, cities), true) }
+  @maybe_cross(edit rng, if @parts.last() == "(" { "/-" } else { "//" })
+  @fly(edit rng, fork, false)
+  @charge(edit rng, pick(edit rng, names))
+  @parts.push(")")
+}
+
+fn make_ticket(edit rng: Rng) -> Ticket {
+  origin = pick(edit rng, cities)
+  var ticket = Ticket { parts: [origin], here: origin }
+  for journey in 0..rng.between(1, 2) {
+    if journey > 0 { ticket.maybe_cross(edit rng, "/-") }
+    if rng.chance(0.5) {
+      ticket.fly(edit rng, pick(edit rng, cities), true)
+      ticket.maybe_side_trip(edit rng)
+      ticket.maybe_cross(edit rng, "//")
+    }
+
+    ticket.fly(edit rng, pick(edit rng, cities), false)
+    ticket.charge(edit rng, pick(edit rng, names))
+    ticket.maybe_side_trip(edit rng)
+  }
+
+  ticket
+}
+
+fn Ticket.damage(edit self, edit rng: Rng) {
+  at = rng.below(@parts.size)
+  match rng.below(4) {
+    0 => _ = @parts.remove(at)
+    1 => @parts.insert(at, pick(edit rng, strays))
+    2 => @parts.swap(at, rng.below(@parts.size))
+    else => @flights[at % @flights.size].0 = pick(edit rng, cities)
+  }
+}
+
+fn Ticket.cramped(self, edit rng: Rng) -> Text {
+  @parts.map(part => if rng.chance(0.1) { "{part} " } else { "{part}" }).join("")
+}
+
+fn Ticket.itinerary(self) -> List<Flight> {
+  @flights.map(((from, to)) => Flight { from: city(from), to: city(to) })
+}
+
+fn charges(found: Reading) -> List<Text> {
+  fares = found.journeys.map(j => "{j.fare_name} {j.amount.units} {j.flights} {j.is_side_trip}")
+  (fares + found.surcharges.map(s => "surcharge {s.amount.units} on {s.flight}")).sorted()
+}
+
+test "it agrees with the model, on sound lines and damaged ones" (seed: Int) {
+  set_time_limit(120s)
+  var rng = random.new(seed)
+  for round in 0..6 {
+    var ticket = make_ticket(edit rng)
+    if round > 1 { ticket.damage(edit rng) }
+    body = ticket.cramped(edit rng)
+    readings = model.readings(body, ticket.flights)
+
+    for total in Set.of(readings.map(each => each.cents) + [ticket.cents + 1000, 1]) {
+      passing = readings.filter(each => each.cents == total).map(each => each.charges)
+      found = explain("{body}USD{decimal(total)}END", ticket.itinerary()) catch problem {
+        match problem {
+          :unreadable(_) => expect readings.is_empty()
+          :wrong_total(_) => expect passing.is_empty() and not readings.is_empty()
+          :ambiguous(rivals) => {
+            expect passing.size >= 2 and rivals.first != rivals.second
+            expect passing.has(charges(rivals.first)) and passing.has(charges(rivals.second))
+          }
+          else => panic("{problem.message()}")
+        }
+
+        continue
+      }
+
+      expect passing == [charges(found)]
+    }
+  }
+}
+
+test "a receipt keeps every character, divides no part, and has only one reading" (seed: Int) {
+  var rng = random.new(seed)
+  ticket = make_ticket(edit rng)
+  parts = ticket.parts + ["USD", decimal(ticket.cents), "END"]
+  found = explain(parts.join(" "), ticket.itinerary())
+
+  for width in 10..=30 {
+    wrapped = wrap_for_receipt(found, width)
+    expect wrapped.lines().all(row => 0 < row.size <= width)
+    expect explain(wrapped, ticket.itinerary()) == found
+
+    var rest = wrapped[..]
+    for part in parts {
+      rest = (rest.strip_prefix(part) else panic("{part} was lost")).trim_start()
+    }
+
+    expect rest.is_empty()
+  }
+}
+
+test "any bytes in a line are refused or read, and never panic" (seed: Int, noise: List<u8>) {
+  var rng = random.new(seed)
+  ticket = make_ticket(edit rng)
+  var line = "{ticket.cramped(edit rng)}USD{decimal(ticket.cents)}END".into_bytes()
+  for byte in noise.first_items(3) { line[rng.below(line.size)] = byte }
+
+  found = explain(each(line, noise), ticket.itinerary()) catch _ { return }
+  expect found.legs.size == ticket.flights.size
+}
