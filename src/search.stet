@@ -3,6 +3,7 @@
 import ./budget { Budget }
 import ./dialect { Piece }
 import ./lattice { Lattice, Link }
+import ./sums
 
 // The question of whether a path from the start to `node` adds up to `sum`, in hundredths.
 data Goal { node: Size, sum: Int }
@@ -16,6 +17,7 @@ data Attempt { goal: Goal, links_tried: Size = 0, found_before: Size }
 // It works back from the line's end. It keeps its own stack, because the line decides the depth and
 // the stack of a C thread may be small.
 pub fn matching_divisions(lattice: Lattice, total: Int, edit budget: Budget) -> List<List<Piece>> {
+  estimates = sums.estimate(lattice, total)
   var found = List<List<Piece>>(), hopeless = Set<Goal>()
   var attempts: List<Attempt> = [
     Attempt { goal: Goal { node: lattice.nodes.size - 1, sum: total }, found_before: 0 },
@@ -35,7 +37,8 @@ pub fn matching_divisions(lattice: Lattice, total: Int, edit budget: Budget) -> 
     budget.spend_step()
     attempts.push(Attempt { ..attempt, links_tried: attempt.links_tried + 1 })
     goal = Goal { node: link.from, sum: attempt.goal.sum - link.piece.amount().units }
-    if goal.sum >= 0 and not hopeless.has(goal) {
+    is_in_reach = estimates[goal.node] is some(estimate) and estimate.allows(goal.sum)
+    if is_in_reach and not hopeless.has(goal) {
       attempts.push(Attempt { goal, found_before: found.size })
       trail.push(link.piece)
     }

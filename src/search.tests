@@ -31,6 +31,14 @@ test "two divisions are told apart even if they differ only at one end" {
 
 test "a sum that led nowhere isn't tried again" {
   expect matches(List.filled(40, [0, 10, 1000]), 39_005).is_empty()
+
+  // This total is within the range and the stride of the sums, so only a search can rule it out.
+  expect matches(List.filled(40, [0, 10, 1000]), 20_500).is_empty()
+}
+
+test "a total that's out of range or off the stride takes no search" {
+  rows: List<List<Int>> = List.filled_by(30, i => [7, 7 + 1000 * (i + 1)])
+  expect matches(rows, each(30 * 7 - 1000, 30 * 7 + 200_001, 30 * 7 + 1_000_000), 2).is_empty()
 }
 
 test "running out of steps isn't mistaken for an answer" {
