@@ -8,7 +8,7 @@ import ./src/receipt { TooNarrow }
 import ./src/route { Flight }
 import ./src/search
 
-// A value for `max_steps` that's far more than a real ticket needs.
+// A value for `max_steps`. A line that takes them all costs a fraction of a second.
 export const default_max_steps = 1_000_000
 
 // Two readings that both pass. There may be more.

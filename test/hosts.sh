@@ -12,3 +12,6 @@ compile() {
 
 compile explain
 sh hosts/c/test_explain.sh dist/explain
+
+compile test_library
+dist/test_library

@@ -1,0 +1,99 @@
+// Tests what only a C caller can show: raw bytes, threads, small stacks and very long lines.
+#include <pthread.h>
+#include <stdio.h>
+#include <stdlib.h>
+#include <string.h>
+#include "fareline.h"
+
+#define EXPECT(condition) \
+  ((condition) ? (void)0 : (fprintf(stderr, "FAILED at line %d: %s\n", __LINE__, #condition), exit(1)))
+
+static const fareline_U8Array3 lon = {{'L', 'O', 'N'}}, nyc = {{'N', 'Y', 'C'}};
+
+// Explains a line whose itinerary goes back and forth between LON and `away`.
+static fareline_ReadingOrProblem explain(const char *line, size_t size, fareline_U8Array3 away,
+                                         size_t flight_count) {
+  fareline_Flight outward = {.from = lon, .to = away}, homeward = {.from = away, .to = lon};
+  fareline_Flight *flights = calloc(flight_count + 1, sizeof *flights);
+  EXPECT(flights);
+  for (size_t i = 0; i < flight_count; i++) flights[i] = i % 2 ? homeward : outward;
+  fareline_ReadingOrProblem result = fareline_explain(
+      (fareline_Bytes){(const uint8_t *)line, size}, (fareline_FlightSlice){flights, flight_count},
+      fareline_default_max_steps);
+  free(flights);
+  return result;
+}
+
+static bool fails_with(fareline_ReadingOrProblem result, int kind) {
+  if (result.kind == fareline_ReadingOrProblem_ok) return false;
+  bool is_match = result.failed.kind == kind;
+  fareline_drop_Problem(&result.failed);
+  return is_match;
+}
+
+// Returns `start`, then `count` copies of `middle`, then `end`. The caller frees it.
+static char *repeated(const char *start, const char *middle, size_t count, const char *end) {
+  char *line = malloc(strlen(start) + strlen(middle) * count + strlen(end) + 1);
+  EXPECT(line);
+  char *at = stpcpy(line, start);
+  for (size_t i = 0; i < count; i++) at = stpcpy(at, middle);
+  strcpy(at, end);
+  return line;
+}
+
+static void test_raw_bytes(void) {
+  const char garbled[] = "LONBANYC\xff\0Y450.00USD450.00END";
+  EXPECT(fails_with(explain(garbled, sizeof garbled - 1, nyc, 1), fareline_Problem_unreadable));
+  EXPECT(fails_with(explain(NULL, 0, nyc, 1), fareline_Problem_no_total));
+  EXPECT(fails_with(explain(NULL, 0, nyc, 0), fareline_Problem_no_flights));
+}
+
+static void test_long_ticket(void) {
+  char *line = repeated("LON", "BANYCQ1.00BALONY2.00", 50000, "USD150000.00END");
+  fareline_ReadingOrProblem result = explain(line, strlen(line), nyc, 100000);
+  free(line);  // A reading borrows nothing.
+  EXPECT(result.kind == fareline_ReadingOrProblem_ok);
+  EXPECT(result.ok.journeys.size == 50000 && result.ok.surcharges.size == 50000);
+  EXPECT(result.ok.journeys.data[49999].flights.data[1] == 99999);
+
+  fareline_TextOrTooNarrow wrapped = fareline_wrap_for_receipt(&result.ok, 40);
+  EXPECT(wrapped.kind == fareline_TextOrTooNarrow_ok && wrapped.ok.size == result.ok.spaced_line.size);
+  fareline_drop_Text(&wrapped.ok);
+
+  wrapped = fareline_wrap_for_receipt(&result.ok, 11);
+  EXPECT(wrapped.kind == fareline_TextOrTooNarrow_failed && wrapped.failed.needed == 12);
+  fareline_drop_Reading(&result.ok);
+}
+
+static void test_long_runs(void) {
+  const char *fillers[] = {"9", " ", "Y", "(", "."};
+  for (size_t i = 0; i < sizeof fillers / sizeof *fillers; i++) {
+    char *line = repeated("LONBANYCY", fillers[i], 1000000, "USD1.00END");
+    EXPECT(fails_with(explain(line, strlen(line), nyc, 1), fareline_Problem_unreadable));
+    free(line);
+  }
+}
+
+// Each BALON before an amount may be a flight or a fare's name, so the graph is quadratic.
+static void test_hostile_line(void) {
+  char *line = repeated("LON", "BALONBALON1.00", 10000, "USD10000.00END");
+  EXPECT(fails_with(explain(line, strlen(line), lon, 15000), fareline_Problem_too_complex));
+  free(line);
+}
+
+static void *run_tests(void *unused) {
+  test_raw_bytes();
+  test_long_ticket();
+  test_long_runs();
+  test_hostile_line();
+  return unused;
+}
+
+int main(void) {
+  pthread_attr_t small_stack;
+  EXPECT(pthread_attr_init(&small_stack) == 0 && pthread_attr_setstacksize(&small_stack, 256 << 10) == 0);
+  pthread_t threads[2];
+  for (int i = 0; i < 2; i++) EXPECT(pthread_create(&threads[i], &small_stack, run_tests, NULL) == 0);
+  for (int i = 0; i < 2; i++) EXPECT(pthread_join(threads[i], NULL) == 0);
+  pthread_attr_destroy(&small_stack);
+}
