@@ -79,5 +79,10 @@ export fn explain(line: [u8], itinerary: [Flight], max_steps: Int = default_max_
 // between rows. It never divides an amount or a city code, so it fails if the paper is too narrow
 // for one.
 export fn wrap_for_receipt(explained: Reading, width: Int) -> Text fails TooNarrow {
+  spec line = explained.spaced_line.bytes
+  claim if succeeds { receipt.breaks_only_at_spaces(line, result.bytes) }
+  claim if succeeds and width >= 0 { not receipt.has_run_over(width, result.bytes, '\n') }
+  claim if fails and width >= 0 { receipt.has_run_over(width, line, ' ') }
+
   receipt.wrap(explained.spaced_line, width)
 }

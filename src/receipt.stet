@@ -35,10 +35,39 @@ fn spelling(piece: Piece) -> Text {
 
 fn letters(code: [u8]) -> Text { Text.from_latin1(code) }
 
+// Nothing is lost, moved or divided: the only change is that some spaces become line feeds.
+pub spec fn breaks_only_at_spaces(text: [u8], wrapped: [u8]) -> Bool {
+  wrapped.size == text.size and every i in 0..text.size {
+    wrapped[i] == text[i] or (text[i] == ' ' and wrapped[i] == '\n')
+  }
+}
+
+// Whether more than `width` bytes in a row go by without the `separator`.
+pub spec fn has_run_over(width: Int, text: [u8], separator: u8) -> Bool {
+  any start in 0..text.size - width { is_run(text, start, start + width + 1, separator) }
+}
+
+spec fn is_run(text: [u8], start: Int, end: Int, separator: u8) -> Bool {
+  0 <= start and end <= text.size and every i in start..end { text[i] != separator }
+}
+
 // Turns spaces into line feeds, as late as it can, so that no row has more than `width` bytes.
 pub fn wrap(text: Str, width: Int) -> Text {
+  claim if succeeds { breaks_only_at_spaces(text.bytes, result.bytes) }
+  claim if succeeds and width >= 0 { not has_run_over(width, result.bytes, '\n') }
+  claim if fails and width >= 0 { has_run_over(width, text.bytes, ' ') }
+
   var wrapped = copy text.bytes, row_start = 0, word_start = 0
   for at, byte in text.bytes {
+    invariant 0 <= row_start <= word_start <= at and (width < 0 or at - row_start <= width)
+    invariant breaks_only_at_spaces(text.bytes, wrapped)
+    invariant is_run(text.bytes, word_start, at, ' ')
+    invariant word_start == 0 or text.bytes[word_start - 1] == ' '
+    invariant row_start == 0 or wrapped[row_start - 1] == '\n'
+    invariant if width >= 0 {
+      every start in 0..row_start { not is_run(wrapped, start, start + width + 1, '\n') }
+    }
+
     if byte == ' ' { word_start = at + 1 }
     if at - row_start < width { continue }
 
