@@ -41,10 +41,19 @@ export fn Problem.message(self) -> Text {
   }
 }
 
+// What the rules ask of any reading that's shown.
+spec fn passes(found: Reading, line: [u8]) -> Bool {
+  dialect.cut_total(line) is some((_, stated))
+    and found.total == stated.amount
+    and found.charged() == stated.amount.units
+}
+
 // Returns the only reading of the line that follows the itinerary and adds up to the stated total.
 // The line may hold any bytes. `max_steps` limits the time and memory that the call takes.
 export fn explain(line: [u8], itinerary: [Flight], max_steps: Int = default_max_steps) -> Reading
     fails Problem {
+  claim if succeeds { passes(result, line) }
+
   if itinerary.is_empty() { fail :no_flights }
   if itinerary.find_where(flight => not flight.has_valid_codes()) is some(index) {
     fail :bad_flight(index)

@@ -44,6 +44,9 @@ pub fn Piece.amount(self) -> Amount {
   }
 }
 
+// What the pieces add up to, in hundredths.
+pub spec fn sum_of(pieces: [Piece]) -> Int { pieces.sum(piece => piece.amount().units) }
+
 // Returns every piece that the text may begin with.
 pub fn candidates(text: [u8]) -> List<Candidate> {
   var found = List<Candidate>()

@@ -38,8 +38,15 @@ pub data Reading {
   spaced_line: Text,
 }
 
+// What the fares and surcharges add up to, in hundredths.
+pub spec fn Reading.charged(self) -> Int {
+  @journeys.sum(journey => journey.amount.units) + @surcharges.sum(extra => extra.amount.units)
+}
+
 // The pieces have to be a whole division, as route.stet allows them.
 pub fn assemble(pieces: [Piece], total: Total) -> Reading {
+  claim result.charged() == dialect.sum_of(pieces) and result.total == total.amount
+
   spaced_line = receipt.spaced_line(pieces, total)
   var reading = Reading { currency: total.currency, total: total.amount, spaced_line }
   var city: City = [0; 3], is_side_trip = false
@@ -47,7 +54,9 @@ pub fn assemble(pieces: [Piece], total: Total) -> Reading {
   // These are the flights that await a fare, and the main route's while a side trip interrupts it.
   var unpaid = List<Size>(), interrupted = List<Size>()
 
-  for piece in pieces {
+  for at, piece in pieces {
+    invariant reading.charged() == dialect.sum_of(pieces[..at]) and reading.total == total.amount
+
     match piece {
       :origin(origin) => city = origin
       :flight(hop) => {

@@ -17,6 +17,10 @@ data Attempt { goal: Goal, links_tried: Size = 0, found_before: Size }
 // It works back from the line's end. It keeps its own stack, because the line decides the depth and
 // the stack of a C thread may be small.
 pub fn matching_divisions(lattice: Lattice, total: Int, edit budget: Budget) -> List<List<Piece>> {
+  claim if succeeds {
+    every pieces in result { dialect.sum_of(pieces) == total }
+  }
+
   estimates = sums.estimate(lattice, total)
   var found = List<List<Piece>>(), hopeless = Set<Goal>()
   var attempts: List<Attempt> = [
@@ -27,6 +31,10 @@ pub fn matching_divisions(lattice: Lattice, total: Int, edit budget: Budget) -> 
   var trail = List<Piece>()
 
   while found.size < 2 and attempts.pop() is some(attempt) {
+    invariant every pieces in found { dialect.sum_of(pieces) == total }
+    invariant attempts.is_empty() or trail.size == attempts.size - 1
+    invariant every i, each in attempts { each.goal.sum + dialect.sum_of(trail[..i]) == total }
+
     link = lattice.nodes[attempt.goal.node].get(attempt.links_tried) else {
       if attempt.goal == Goal { node: 0, sum: 0 } { found.push(trail.reversed()) }
       if found.size == attempt.found_before { hopeless.add(attempt.goal) }
