@@ -42,17 +42,23 @@ export fn Problem.message(self) -> Text {
 }
 
 // What the rules ask of any reading that's shown.
-spec fn passes(found: Reading, line: [u8]) -> Bool {
+spec fn passes(found: Reading, line: [u8], itinerary: [Flight]) -> Bool {
   dialect.cut_total(line) is some((_, stated))
     and found.total == stated.amount
     and found.charged() == stated.amount.units
+    and found.follows(itinerary)
+    and found.pays_once_for_each_flight()
+    and every extra in found.surcharges { extra.flight < itinerary.size }
 }
 
 // Returns the only reading of the line that follows the itinerary and adds up to the stated total.
 // The line may hold any bytes. `max_steps` limits the time and memory that the call takes.
 export fn explain(line: [u8], itinerary: [Flight], max_steps: Int = default_max_steps) -> Reading
     fails Problem {
-  claim if succeeds { passes(result, line) }
+  claim if succeeds { passes(result, line, itinerary) }
+  claim if fails :ambiguous(rivals) {
+    passes(rivals.first, line, itinerary) and passes(rivals.second, line, itinerary)
+  }
 
   if itinerary.is_empty() { fail :no_flights }
   if itinerary.find_where(flight => not flight.has_valid_codes()) is some(index) {
@@ -76,10 +82,10 @@ export fn explain(line: [u8], itinerary: [Flight], max_steps: Int = default_max_
 
   match divisions {
     [] => fail :wrong_total(total.amount)
-    [only] => reading.assemble(only, total)
+    [only] => reading.assemble(only, total, itinerary)
     [first, second, ..] => fail :ambiguous(Rivals {
-      first: reading.assemble(first, total),
-      second: reading.assemble(second, total),
+      first: reading.assemble(first, total, itinerary),
+      second: reading.assemble(second, total, itinerary),
     })
   }
 }

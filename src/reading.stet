@@ -2,6 +2,7 @@
 
 import ./dialect { Amount, Carrier, City, Currency, Piece, Total }
 import ./receipt
+import ./route { Flight, Progress }
 
 // A flight, as the line gives it. At a connection the passenger only changes planes.
 pub data Leg { carrier: Carrier, from: City, to: City, is_connection: Bool }
@@ -43,20 +44,51 @@ pub spec fn Reading.charged(self) -> Int {
   @journeys.sum(journey => journey.amount.units) + @surcharges.sum(extra => extra.amount.units)
 }
 
-// The pieces have to be a whole division, as route.stet allows them.
-pub fn assemble(pieces: [Piece], total: Total) -> Reading {
+pub spec fn Reading.follows(self, itinerary: [Flight]) -> Bool {
+  @legs.map(leg => Flight { from: leg.from, to: leg.to }) == itinerary
+}
+
+// How many times the fares list a flight.
+spec fn Reading.times_paid(self, flight: Int) -> Int {
+  @journeys.sum(journey => journey.flights.count(each => each == flight))
+}
+
+// Each flight is in exactly one fare, and no fare has a flight that doesn't exist.
+pub spec fn Reading.pays_once_for_each_flight(self) -> Bool {
+  every flight: Int {
+    @times_paid(flight) == if 0 <= flight < @legs.size { 1 } else { 0 }
+  }
+}
+
+// The pieces have to be a whole division. They're put through the route's rules once more, so that
+// what's claimed here doesn't rest on the lattice or the search.
+pub fn assemble(pieces: [Piece], total: Total, itinerary: [Flight]) -> Reading {
+  claim result.follows(itinerary) and result.pays_once_for_each_flight()
+  claim every extra in result.surcharges { extra.flight < result.legs.size }
   claim result.charged() == dialect.sum_of(pieces) and result.total == total.amount
 
   spaced_line = receipt.spaced_line(pieces, total)
   var reading = Reading { currency: total.currency, total: total.amount, spaced_line }
-  var city: City = [0; 3], is_side_trip = false
+  var progress = Progress.start(), city: City = [0; 3]
 
   // These are the flights that await a fare, and the main route's while a side trip interrupts it.
   var unpaid = List<Size>(), interrupted = List<Size>()
 
   for at, piece in pieces {
     invariant reading.charged() == dialect.sum_of(pieces[..at]) and reading.total == total.amount
+    invariant progress.flown <= itinerary.size and reading.follows(itinerary[..progress.flown])
+    invariant progress.city is none or progress.city == city
+    invariant if progress.may_surcharge { progress.flown > 0 }
+    invariant every extra in reading.surcharges { extra.flight < reading.legs.size }
+    invariant unpaid.is_empty() == (progress.journey is :not_begun)
+    invariant interrupted.is_empty() == (progress.fork?.journey is none | some(:not_begun))
+    invariant every flight in unpaid + interrupted { flight < reading.legs.size }
+    invariant every flight: Int {
+      reading.times_paid(flight) + (unpaid + interrupted).count(each => each == flight)
+        == if 0 <= flight < reading.legs.size { 1 } else { 0 }
+    }
 
+    progress = progress.after(piece, itinerary) else panic("a division follows the route")
     match piece {
       :origin(origin) => city = origin
       :flight(hop) => {
@@ -92,15 +124,13 @@ pub fn assemble(pieces: [Piece], total: Total) -> Reading {
           flights,
           fare_name: fare.name,
           amount: fare.amount,
-          is_side_trip,
+          is_side_trip: progress.fork is not none,
         })
       }
-      :open_side_trip | :close_side_trip => {
-        swap(edit unpaid, edit interrupted)
-        is_side_trip = piece is :open_side_trip
-      }
+      :open_side_trip | :close_side_trip => swap(edit unpaid, edit interrupted)
     }
   }
 
+  if not progress.is_complete(itinerary) { panic("a division completes the route") }
   reading
 }

@@ -8,23 +8,24 @@ pub data Flight { from: City, to: City }
 
 pub fn Flight.has_valid_codes(self) -> Bool { dialect.is_code(@from) and dialect.is_code(@to) }
 
-type Journey =
+// How far the current journey has got.
+pub type Stage =
   | not_begun
   | may_end
   // It's at a connection or has just crossed a gap, so it needs another flight before its fare.
   | must_fly_on
 
 // Where a side trip left the main route, and how things stood there.
-data Fork { city: City, flown: Size, journey: Journey }
+pub data Fork { city: City, flown: Size, journey: Stage }
 
 // All that has to be remembered about the pieces so far. It leaves out their amounts and names, so
 // that divisions which differ only in those can share the work on the rest of the line.
 pub type Progress {
-  city: City? = none,
-  flown: Size = 0,
-  journey: Journey = :not_begun,
-  may_surcharge: Bool = false,
-  fork: Fork? = none,
+  pub readonly city: City? = none,
+  pub readonly flown: Size = 0,
+  pub readonly journey: Stage = :not_begun,
+  pub readonly may_surcharge: Bool = false,
+  pub readonly fork: Fork? = none,
 }
 
 pub fn Progress.start() -> Progress { Progress {} }
@@ -56,14 +57,14 @@ fn Progress.after_origin(self, city: City, first: Flight) -> Progress? {
 
 fn Progress.after_flight(self, hop: Hop, flight: Flight) -> Progress? {
   if @city != flight.from or hop.to != flight.to { return none }
-  journey: Journey = if hop.is_connection { :must_fly_on } else { :may_end }
+  journey: Stage = if hop.is_connection { :must_fly_on } else { :may_end }
   Progress { ..self, city: hop.to, flown: @flown + 1, journey }
 }
 
 fn Progress.after_gap(self, crossing: Crossing, next: Flight) -> Progress? {
   if crossing.to == (try @city) or crossing.to != next.from { return none }
   if crossing.is_in_fare == (@journey is :not_begun) { return none }
-  journey: Journey = if crossing.is_in_fare { :must_fly_on } else { :not_begun }
+  journey: Stage = if crossing.is_in_fare { :must_fly_on } else { :not_begun }
   Progress { ..self, city: crossing.to, journey }
 }
 
