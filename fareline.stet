@@ -1,5 +1,8 @@
 // Explains the fare calculation line of an air ticket, for a booking backend in C.
 
+// A panic would end the backend, so every index and sum has to be proved in range.
+must only panic explicitly
+
 import ./src/budget { Budget, OutOfSteps }
 import ./src/dialect { Amount }
 import ./src/lattice { Stuck }

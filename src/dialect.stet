@@ -10,7 +10,8 @@ pub type Carrier = [u8; 2]
 // Three capital letters.
 pub type Currency = [u8; 3]
 
-pub type Amount = Decimal(2)
+pub type Money = Decimal(2)
+pub type Amount = Money where it >= 0
 
 pub data Hop { carrier: Carrier, to: City, is_connection: Bool }
 pub data Crossing { to: City, is_in_fare: Bool }
@@ -108,7 +109,7 @@ fn read_amount(text: [u8]) -> (Amount, [u8])? {
   if not tenths.is_digit() or not hundredths.is_digit() { return none }
 
   end = point + 3
-  (try Amount.read(try text[..end].utf8()), text[end..].trim_start())
+  (try Money.read(try text[..end].utf8()), text[end..].trim_start())
 }
 
 fn read_flight(text: [u8]) -> Candidate? {

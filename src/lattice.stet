@@ -11,6 +11,9 @@ pub data Link { from: Size, piece: Piece }
 // A node is a position in the line together with the progress made by then, and is kept as the
 // links that arrive at it. The first node is the line's start, and the last is its end.
 pub data Lattice { nodes: List<List<Link>> }
+  where nodes.size > 0 and every node, links in nodes {
+    every link in links { link.from < node }
+  }
 
 // No division gets past this offset in the line.
 pub data Stuck { at: Size }
@@ -18,21 +21,40 @@ pub data Stuck { at: Size }
 // The links that arrive at one position, grouped by the progress that they make.
 type Arrivals = Map<Progress, List<Link>>
 
+spec fn come_before(links: [Link], node: Int) -> Bool {
+  every link in links { link.from < node }
+}
+
+spec fn all_come_before(arrivals: Arrivals, node: Int) -> Bool {
+  every _, links in arrivals { come_before(links, node) }
+}
+
 // `body` is the line without its total.
 pub fn build(body: [u8], itinerary: [Flight], edit budget: Budget) -> Lattice {
   var nodes = List<List<Link>>(), last_links = List<Link>(), furthest: Size = 0
   var waiting = Map<Int, Arrivals>()
   waiting[body.size - body.trim_start().size] = Map.of_pairs([(Progress.start(), List<Link>())])
 
-  for at in 0..=body.size {
+  for at in 0..body.size + 1 {
+    invariant every node, earlier in nodes { come_before(earlier, node) }
+    invariant come_before(last_links, nodes.size)
+    invariant every _, later in waiting { all_come_before(later, nodes.size) }
+
     arrivals = waiting.swap_remove(at) else continue
     furthest = at
     candidates = dialect.candidates(body[at..])
 
-    for (progress, links) in arrivals.into_list() {
+    for progress, links in arrivals {
+      invariant every node, earlier in nodes { come_before(earlier, node) }
+      invariant come_before(last_links, nodes.size)
+      invariant every _, later in waiting { all_come_before(later, nodes.size) }
+      invariant all_come_before(arrivals, nodes.size)
+
       if at == body.size and progress.is_complete(itinerary) { last_links.extend(links) }
 
       for candidate in candidates {
+        invariant every _, later in waiting { all_come_before(later, nodes.size + 1) }
+
         next = progress.after(candidate.piece, itinerary) else continue
         budget.spend_step()
         edit later = waiting.get_or_insert(body.size - candidate.rest.size, Map())

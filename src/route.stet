@@ -33,9 +33,9 @@ pub fn Progress.start() -> Progress { Progress {} }
 // Returns the progress after one more piece, or none if that piece can't come next.
 pub fn Progress.after(self, piece: Piece, itinerary: [Flight]) -> Progress? {
   next = try match piece {
-    :origin(city) => @after_origin(city, try itinerary.first())
-    :flight(hop) => @after_flight(hop, try itinerary.get(@flown))
-    :gap(crossing) => @after_gap(crossing, try itinerary.get(@flown))
+    :origin(city) => @after_origin(city, itinerary)
+    :flight(hop) => @after_flight(hop, itinerary)
+    :gap(crossing) => @after_gap(crossing, itinerary)
     :surcharge(_) => if @may_surcharge { self } else { none }
     :fare(_) => @after_fare()
     :open_side_trip => @after_opening()
@@ -50,18 +50,21 @@ pub fn Progress.is_complete(self, itinerary: [Flight]) -> Bool {
   @flown == itinerary.size and @journey is :not_begun and @fork is none
 }
 
-fn Progress.after_origin(self, city: City, first: Flight) -> Progress? {
+fn Progress.after_origin(self, city: City, itinerary: [Flight]) -> Progress? {
+  first = try itinerary.first()
   if @city is not none or city != first.from { return none }
   Progress { ..self, city }
 }
 
-fn Progress.after_flight(self, hop: Hop, flight: Flight) -> Progress? {
+fn Progress.after_flight(self, hop: Hop, itinerary: [Flight]) -> Progress? {
+  flight = try itinerary.get(@flown)
   if @city != flight.from or hop.to != flight.to { return none }
   journey: Stage = if hop.is_connection { :must_fly_on } else { :may_end }
   Progress { ..self, city: hop.to, flown: @flown + 1, journey }
 }
 
-fn Progress.after_gap(self, crossing: Crossing, next: Flight) -> Progress? {
+fn Progress.after_gap(self, crossing: Crossing, itinerary: [Flight]) -> Progress? {
+  next = try itinerary.get(@flown)
   if crossing.to == (try @city) or crossing.to != next.from { return none }
   if crossing.is_in_fare == (@journey is :not_begun) { return none }
   journey: Stage = if crossing.is_in_fare { :must_fly_on } else { :not_begun }

@@ -17,6 +17,7 @@ data Attempt { goal: Goal, links_tried: Size = 0, found_before: Size }
 // It works back from the line's end. It keeps its own stack, because the line decides the depth and
 // the stack of a C thread may be small.
 pub fn matching_divisions(lattice: Lattice, total: Int, edit budget: Budget) -> List<List<Piece>> {
+  require total >= 0
   claim if succeeds {
     every pieces in result { dialect.sum_of(pieces) == total }
   }
@@ -32,6 +33,7 @@ pub fn matching_divisions(lattice: Lattice, total: Int, edit budget: Budget) -> 
 
   while found.size < 2 and attempts.pop() is some(attempt) {
     invariant every pieces in found { dialect.sum_of(pieces) == total }
+    invariant every each in attempts { each.goal.node < lattice.nodes.size and each.goal.sum >= 0 }
     invariant attempts.is_empty() or trail.size == attempts.size - 1
     invariant every i, each in attempts { each.goal.sum + dialect.sum_of(trail[..i]) == total }
 

@@ -1,11 +1,11 @@
 import ./budget { OutOfSteps }
-import ./dialect { Amount }
+import ./dialect { Money }
 
 // Makes a lattice that has one surcharge for each row, which may be any amount in that row.
 fn choices(rows: [List<Int>]) -> Lattice {
   var nodes: List<List<Link>> = [[]]
   for from, row in rows {
-    nodes.push(row.map(units => Link { from, piece: :surcharge(Amount.units(units)) }))
+    nodes.push(row.map(units => Link { from, piece: :surcharge(Money.units(units)) }))
   }
 
   Lattice { nodes }
@@ -38,7 +38,7 @@ test "a sum that led nowhere isn't tried again" {
 
 test "a total that's out of range or off the stride takes no search" {
   rows: List<List<Int>> = List.filled_by(30, i => [7, 7 + 1000 * (i + 1)])
-  expect matches(rows, each(30 * 7 - 1000, 30 * 7 + 200_001, 30 * 7 + 1_000_000), 2).is_empty()
+  expect matches(rows, each(30 * 7 - 10, 30 * 7 + 200_001, 30 * 7 + 1_000_000), 2).is_empty()
 }
 
 test "running out of steps isn't mistaken for an answer" {

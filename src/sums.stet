@@ -13,6 +13,9 @@ pub fn Sums.allows(self, sum: Int) -> Bool {
 
 // Returns an estimate for each node, or none where every path is already over `total`.
 pub fn estimate(lattice: Lattice, total: Int) -> List<Sums?> {
+  require total >= 0
+  claim result.size == lattice.nodes.size
+
   var estimates: List<Sums?> = [Sums { low: 0, high: 0, stride: 0 }]
   for links in lattice.nodes[1..] {
     var merged: Sums? = none
@@ -30,6 +33,8 @@ pub fn estimate(lattice: Lattice, total: Int) -> List<Sums?> {
 
 // Adds an amount to each sum, and leaves out those that go over the total.
 fn Sums.plus(self, amount: Int, total: Int) -> Sums? {
+  require amount >= 0, total >= 0
+
   room = total - amount
   if @low > room { return none }
   Sums { low: @low + amount, high: min(@high, room) + amount, stride: @stride }
