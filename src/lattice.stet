@@ -15,6 +15,20 @@ pub data Lattice { nodes: List<List<Link>> }
     every link in links { link.from < node }
   }
 
+// Counts the paths from the start to `node` that add up to `sum` hundredths, apart from those that
+// arrive by one of its first `skipped` links.
+pub spec fn Lattice.paths(self, node: Int, sum: Int, skipped: Int) -> Int {
+  decreases (
+    max(node, 0),
+    if 0 <= node < @nodes.size { max(@nodes[node].size - skipped, 0) } else { 0 },
+  )
+  claim result >= 0 and (sum >= 0 or result == 0)
+
+  links = @nodes.get(node) else return 0
+  link = links.get(skipped) else return if node == 0 and sum == 0 { 1 } else { 0 }
+  @paths(link.from, sum - link.piece.amount().units, 0) + @paths(node, sum, skipped + 1)
+}
+
 // No division gets past this offset in the line.
 pub data Stuck { at: Size }
 

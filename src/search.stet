@@ -11,6 +11,11 @@ data Goal { node: Size, sum: Int }
 // A goal that the search is working on. `found_before` is how many divisions it had when it began.
 data Attempt { goal: Goal, links_tried: Size = 0, found_before: Size }
 
+// Counts the matching paths that the attempts have yet to try.
+spec fn untried(lattice: Lattice, attempts: [Attempt]) -> Int {
+  attempts.sum(each => lattice.paths(each.goal.node, each.goal.sum, each.links_tried))
+}
+
 // Returns the divisions that add up to `total` hundredths. It stops at two, since that's enough to
 // make the line ambiguous.
 //
@@ -21,6 +26,9 @@ pub fn matching_divisions(lattice: Lattice, total: Int, edit budget: Budget) -> 
   claim if succeeds {
     every pieces in result { dialect.sum_of(pieces) == total }
   }
+
+  spec matching = lattice.paths(lattice.nodes.size - 1, total, 0)
+  claim if succeeds { result.size == min(matching, 2) }
 
   estimates = sums.estimate(lattice, total)
   var found = List<List<Piece>>(), hopeless = Set<Goal>()
@@ -34,6 +42,16 @@ pub fn matching_divisions(lattice: Lattice, total: Int, edit budget: Budget) -> 
   while found.size < 2 and attempts.pop() is some(attempt) {
     invariant every pieces in found { dialect.sum_of(pieces) == total }
     invariant every each in attempts { each.goal.node < lattice.nodes.size and each.goal.sum >= 0 }
+    invariant found.size <= 2 and found.size + untried(lattice, attempts) == matching
+    invariant every each in hopeless { lattice.paths(each.node, each.sum, 0) == 0 }
+    invariant every each in attempts { each.goal.sum <= total }
+    invariant every i, each in attempts {
+      each.found_before
+          + lattice.paths(each.goal.node, each.goal.sum, 0)
+          + untried(lattice, attempts[..i])
+        == matching
+    }
+
     invariant attempts.is_empty() or trail.size == attempts.size - 1
     invariant every i, each in attempts { each.goal.sum + dialect.sum_of(trail[..i]) == total }
 

@@ -8,18 +8,42 @@ import ./lattice { Lattice }
 pub type Sums { low: Int, high: Int, stride: Int } where 0 <= low <= high and stride >= 0
 
 pub fn Sums.allows(self, sum: Int) -> Bool {
+  claim result == allows(self, sum)
+
   @low <= sum <= @high and (sum == @low or (@stride > 0 and (sum - @low) % @stride == 0))
 }
+
+pub spec fn allows(estimate: Sums?, sum: Int) -> Bool {
+  estimate is some(sums) and sums.low <= sum <= sums.high and divides(sums.stride, sum - sums.low)
+}
+
+spec fn divides(stride: Int, n: Int) -> Bool { n == 0 or (stride > 0 and n % stride == 0) }
 
 // Returns an estimate for each node, or none where every path is already over `total`.
 pub fn estimate(lattice: Lattice, total: Int) -> List<Sums?> {
   require total >= 0
   claim result.size == lattice.nodes.size
+  claim every node, each in result {
+    every sum in 0..=total {
+      if lattice.paths(node, sum, 0) > 0 { allows(each, sum) }
+    }
+  }
 
   var estimates: List<Sums?> = [Sums { low: 0, high: 0, stride: 0 }]
-  for links in lattice.nodes[1..] {
+  for node in 1..lattice.nodes.size {
+    invariant estimates.size == node
+    invariant every done, each in estimates {
+      every sum in 0..=total {
+        if lattice.paths(done, sum, 0) > 0 { allows(each, sum) }
+      }
+    }
+
     var merged: Sums? = none
-    for link in links {
+    for at, link in lattice.nodes[node] {
+      invariant every sum in 0..=total {
+        if lattice.paths(node, sum, 0) > lattice.paths(node, sum, at) { allows(merged, sum) }
+      }
+
       before = estimates[link.from] else continue
       after = before.plus(link.piece.amount().units, total) else continue
       merged = if merged is some(others) { others.union(after) } else { after }
@@ -34,6 +58,9 @@ pub fn estimate(lattice: Lattice, total: Int) -> List<Sums?> {
 // Adds an amount to each sum, and leaves out those that go over the total.
 fn Sums.plus(self, amount: Int, total: Int) -> Sums? {
   require amount >= 0, total >= 0
+  claim every sum in 0..=total {
+    if allows(self, sum - amount) { allows(result, sum) }
+  }
 
   room = total - amount
   if @low > room { return none }
@@ -41,6 +68,44 @@ fn Sums.plus(self, amount: Int, total: Int) -> Sums? {
 }
 
 fn Sums.union(self, other: Sums) -> Sums {
-  stride = @stride.gcd(other.stride).gcd(@low - other.low)
-  Sums { low: min(@low, other.low), high: max(@high, other.high), stride }
+  claim every sum: Int {
+    if allows(self, sum) or allows(other, sum) { allows(result, sum) }
+  }
+
+  low = min(@low, other.low)
+  stride = @stride.gcd(other.stride).gcd(max(@low, other.low) - low)
+  merged = Sums { low, high: max(@high, other.high), stride }
+  proof stays_within(self, merged)
+  proof stays_within(other, merged)
+  merged
+}
+
+proof fn stays_within(part: Sums, whole: Sums) {
+  require whole.low <= part.low, part.high <= whole.high
+  require divides(whole.stride, part.stride), divides(whole.stride, part.low - whole.low)
+  claim every sum: Int {
+    if allows(part, sum) { allows(whole, sum) }
+  } by {
+    multiples_add(whole.stride, part.stride, sum - part.low, part.low - whole.low)
+  }
+}
+
+proof fn multiples_add(small: Int, large: Int, n: Int, offset: Int) {
+  claim if n >= 0
+      and offset >= 0
+      and divides(small, large)
+      and divides(large, n)
+      and divides(small, offset) {
+    divides(small, n + offset)
+  }
+
+  if n >= 0
+      and offset >= 0
+      and small > 0
+      and large > 0
+      and large % small == 0
+      and n % large == 0
+      and offset % small == 0 {
+    division_is_unique(n + offset, small, n / large * (large / small) + offset / small, 0)
+  }
 }
