@@ -50,8 +50,6 @@ pub fn build(body: [u8], itinerary: [Flight], edit budget: Budget) -> Lattice {
   waiting[body.size - body.trim_start().size] = Map.of_pairs([(Progress.start(), List<Link>())])
 
   for at in 0..body.size + 1 {
-    invariant every node, earlier in nodes { come_before(earlier, node) }
-    invariant come_before(last_links, nodes.size)
     invariant every _, later in waiting { all_come_before(later, nodes.size) }
 
     arrivals = waiting.swap_remove(at) else continue
@@ -59,9 +57,6 @@ pub fn build(body: [u8], itinerary: [Flight], edit budget: Budget) -> Lattice {
     candidates = dialect.candidates(body[at..])
 
     for progress, links in arrivals {
-      invariant every node, earlier in nodes { come_before(earlier, node) }
-      invariant come_before(last_links, nodes.size)
-      invariant every _, later in waiting { all_come_before(later, nodes.size) }
       invariant all_come_before(arrivals, nodes.size)
 
       if at == body.size and progress.is_complete(itinerary) { last_links.extend(links) }

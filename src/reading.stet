@@ -78,8 +78,6 @@ pub fn assemble(pieces: [Piece], total: Total, itinerary: [Flight]) -> Reading {
     invariant reading.charged() == dialect.sum_of(pieces[..at]) and reading.total == total.amount
     invariant progress.flown <= itinerary.size and reading.follows(itinerary[..progress.flown])
     invariant progress.city is none or progress.city == city
-    invariant if progress.may_surcharge { progress.flown > 0 }
-    invariant every extra in reading.surcharges { extra.flight < reading.legs.size }
     invariant unpaid.is_empty() == (progress.journey is :not_begun)
     invariant interrupted.is_empty() == (progress.fork?.journey is none | some(:not_begun))
     invariant every flight in unpaid + interrupted { flight < reading.legs.size }

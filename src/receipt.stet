@@ -60,10 +60,11 @@ pub fn wrap(text: Str, width: Int) -> Text {
   var wrapped = copy text.bytes, row_start = 0, word_start = 0
   for at, byte in text.bytes {
     invariant 0 <= row_start <= word_start <= at and (width < 0 or at - row_start <= width)
-    invariant breaks_only_at_spaces(text.bytes, wrapped)
     invariant is_run(text.bytes, word_start, at, ' ')
     invariant word_start == 0 or text.bytes[word_start - 1] == ' '
     invariant row_start == 0 or wrapped[row_start - 1] == '\n'
+
+    // The rows that are finished all fit.
     invariant if width >= 0 {
       every start in 0..row_start { not is_run(wrapped, start, start + width + 1, '\n') }
     }

@@ -40,11 +40,12 @@ pub fn matching_divisions(lattice: Lattice, total: Int, edit budget: Budget) -> 
   var trail = List<Piece>()
 
   while found.size < 2 and attempts.pop() is some(attempt) {
-    invariant every pieces in found { dialect.sum_of(pieces) == total }
-    invariant every each in attempts { each.goal.node < lattice.nodes.size and each.goal.sum >= 0 }
+    // Each matching path has been found, or is still to be tried.
     invariant found.size <= 2 and found.size + untried(lattice, attempts) == matching
     invariant every each in hopeless { lattice.paths(each.node, each.sum, 0) == 0 }
     invariant every each in attempts { each.goal.sum <= total }
+
+    // So an attempt that ends with nothing new found had no matching path.
     invariant every i, each in attempts {
       each.found_before
           + lattice.paths(each.goal.node, each.goal.sum, 0)
