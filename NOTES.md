@@ -6,7 +6,9 @@ owner's eye.
 
 - **Is this the dialect that the backend writes?** A fare's name comes before its amount, so
   `Y26450.00` can be divided in several ways, and that is what the total settles. Every amount has
-  two decimals, whatever the currency.
+  two decimals, whatever the currency. With no spaces at all, and names that end in digits, many
+  longer tickets really are ambiguous: in a random trial, about 1 in 20 with two fares, and 1 in 4 with
+  four. If the backend can keep the space after each fare's name, it should.
 - **Should carriers be checked?** SPEC.md only asks that the cities follow the itinerary, and a
   codeshare has two carriers. So the itinerary has none, and the line's are returned as they stand.
 - **Can a side trip have a side trip?** Not here: brackets don't nest.
@@ -22,3 +24,15 @@ owner's eye.
    explained.
 5. My receipt never divides an amount or a city code, loses nothing, and fits the paper.
 6. No line or itinerary, however garbled, crashes or hangs the booking backend.
+
+## Other rules
+- A receipt isn't the line as it was spaced: it has one space between pieces, and between a fare's name
+  and its amount. Rows are filled as far as they can be, and the last has no line feed.
+- A receipt never parts `Q`, `X/`, `//`, `/-`, a bracket or the currency from the word that it goes
+  with. Paper too narrow for such a word is refused, with the width that would do.
+- Journeys are listed in the order of their fares in the line, so a side trip's come before the journey
+  that it interrupts.
+- A gap in the itinerary has to be written in the line, and a gap in the line has to end where the next
+  flight leaves. So a line can't begin or end overland.
+- Codes are compared as they're spelled. The itinerary has to say LON where the line does, and not LHR.
+- An amount may be 0.00, and a flight may land where it took off.

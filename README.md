@@ -1,3 +1,114 @@
 # fareline
 
-A library for C that explains the fare calculation line of an air ticket.
+A library for C that explains the fare calculation line of an air ticket. Give it the line and the
+itinerary. It tries every way to divide the line, and accepts the one whose cities follow the
+itinerary and whose amounts add up to the stated total. It says which flights each amount covers, and
+wraps the line for a receipt.
+
+## Try it
+Build the library, and the small caller in hosts/c/explain.c:
+
+```sh
+stet release fareline.stet --lib c -o dist/c
+cc -O2 -Idist/c hosts/c/explain.c dist/c/libfareline.a -pthread -o dist/explain
+dist/explain 32 'LONBAX/DXBQ25.00EKBKK(TGHKTTGBKKM14180.00)QFSYD//MELQFLONY261450.00USD1655.00END' \
+  LON-DXB DXB-BKK BKK-HKT HKT-BKK BKK-SYD MEL-LON
+```
+```text
+     180.00  side trip fare M14 for TG BKK-HKT, TG HKT-BKK
+    1450.00  fare Y26 for BA LON-DXB, EK DXB-BKK, QF BKK-SYD, QF MEL-LON
+      25.00  surcharge on BA LON-DXB
+    1655.00  total in USD
+Overland from SYD to MEL
+
+LON BA X/DXB Q25.00 EK BKK (TG
+HKT TG BKK M14 180.00) QF SYD
+//MEL QF LON Y26 1450.00
+USD1655.00 END
+```
+
+## Calling it
+```c
+#include <stdio.h>
+#include <string.h>
+#include "fareline.h"
+
+int main(void) {
+  const char *line = "LONBANYCY26450.00USD450.00END";
+  fareline_Flight flights[] = {{.from = {"LON"}, .to = {"NYC"}}};
+  fareline_ReadingOrProblem result =
+      fareline_explain((fareline_Bytes){(const uint8_t *)line, strlen(line)},
+                       (fareline_FlightSlice){flights, 1}, fareline_default_max_steps);
+  if (result.kind == fareline_ReadingOrProblem_failed) {
+    fareline_drop_Problem(&result.failed);
+    return 1;
+  }
+
+  fareline_TextOrTooNarrow receipt = fareline_wrap_for_receipt(&result.ok, 40);
+  if (receipt.kind == fareline_TextOrTooNarrow_ok) {
+    printf("%.*s\n", (int)receipt.ok.size, receipt.ok.data);  // LON BA NYC Y26 450.00 USD450.00 END
+    fareline_drop_Text(&receipt.ok);
+  }
+  fareline_drop_Reading(&result.ok);
+}
+```
+A reading has the `journeys` (each a fare and the flights that it covers), `surcharges`, `legs` and
+`gaps`, which fareline.h describes. A flight is an index into your itinerary, an amount is in
+hundredths, and no text ends in a zero byte. Calls share no state, so any thread may make them.
+
+| Problem | Meaning |
+|-|-|
+| `no_flights`, `bad_flight` | The itinerary is empty, or has a code that isn't three capital letters. |
+| `no_total` | The line doesn't end with a currency, a total and `END`. |
+| `unreadable` | At the given offset, the line stops following the dialect or the itinerary. |
+| `wrong_total` | It follows the itinerary, but no reading adds up to the total. |
+| `ambiguous` | More than one reading passes. Two of them come with the problem. |
+| `too_complex` | `max_steps` ran out. On the worst line tried, the default of a million took about 0.2 s and 150 MB. |
+
+`fareline_Problem_message` puts a problem into words. Running out of memory aborts the process,
+unless the call is inside `fareline_TRY` (see fareline_rt.h).
+
+## The dialect
+A line is the first city, then any of the pieces below, and then the total.
+
+| Piece | Example | Rule |
+|-|-|-|
+| Flight | `BA NYC` | A carrier, and the city where the itinerary's next flight lands. |
+| Connection | `BA X/NYC` | A flight after which the journey has to go on. |
+| Surcharge | `Q25.00` | It follows a flight, or that flight's other surcharges, and covers that flight. |
+| Fare | `Y26 450.00` | An optional name, and an amount. It ends a journey, and covers the flights since the last fare, of which there's at least one. |
+| Gap in a journey | `//BOS` | Overland to where the next flight leaves. The journey has a flight on each side of it. |
+| Gap between journeys | `/-BOS` | The same, where no journey is under way. |
+| Side trip | `(TG HKT TG BKK M 90.00)` | One or more whole journeys that come back to where they began. The journey that they interrupt doesn't cover them. Brackets don't nest. |
+| Total | `USD450.00 END` | The currency, and the sum of all the fares and surcharges. |
+
+- A city or a currency is three capital letters. A carrier is two capitals or digits, but not two
+  digits.
+- A fare's name is a capital and up to seven more capitals or digits, but not `Q` alone.
+- An amount has two decimals, no sign and no leading zero (`0.50` is fine), and its hundredths fit in
+  an `int64_t`.
+- Spaces and line breaks are optional, and may go anywhere but inside a code, a name, an amount, `X/`,
+  `//`, `/-` or `END`.
+
+So `Y26450.00` may be 450.00 under the name Y26, or 6450.00 under Y2, and `Q25.00` may be a surcharge
+or a fare of 5.00 named Q2. The total decides. It can't when two such choices cancel out, as in
+`LONBANYCY1375.00BALONY1375.00USD1750.00END`, and that gets likelier with each fare. A line with the
+spaces that a receipt has is never ambiguous.
+
+## What's proved
+- The fares and surcharges of any reading that's returned add up exactly to the total. Reading each
+  number from its digits is only tested.
+- Its flights are the itinerary's, in order, and each is in exactly one fare. This rests on the route's
+  rules, which the reading is checked against on every call.
+- Among the divisions that were found, the search returns none, one or two according to whether none,
+  one or more add up to the total, unless it runs out of steps. Finding all the divisions is only
+  tested, and so is reporting two as `ambiguous`.
+- Wrapping only turns spaces of the spaced line into line feeds, and no row is wider than the paper. It
+  refuses only if a word is wider than that. That the spaced line keeps every character, and has no
+  space inside an amount or a code, is only tested.
+- No index or arithmetic goes out of range. Three explicit panics remain, which only a bug could reach.
+
+The rest is only tested, including which fare covers which flight, the gaps, the limit on steps and
+the C caller. Generated lines, sound and damaged, are compared with a slow reader in tests/model.tests
+that lists every division. test/hosts.sh runs the C programs under sanitizers, on lines of up to
+100,000 flights.
