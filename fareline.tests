@@ -57,6 +57,31 @@ test "a fare skips the side trips on its way" {
     == [Gap { from: city("BKK"), to: city("DMK"), next_flight: 3, is_in_fare: false }]
 }
 
+test "each journey has its own ends, and a side trip has its own connections" {
+  line = "LONBABKKY400.00(TGX/HKTTGBKKM90.00)QFSYDJ900.00NUC1390.00END"
+  found = explain(line, itinerary("LON-BKK-HKT-BKK-SYD"))
+  expect found.journeys.map(journey => [journey.from, journey.to])
+    == [[city("LON"), city("BKK")], [city("BKK"), city("BKK")], [city("BKK"), city("SYD")]]
+  expect found.legs.map(leg => leg.is_connection) == [false, true, false, false]
+}
+
+test "the reading and the receipt are in the line's currency" {
+  currency = each("USD", "NUC", "END")
+  found = explain("LONBANYC4.00{currency}4.00END", itinerary("LON-NYC"))
+  expect found.currency == city(currency)
+  expect wrap_for_receipt(found, 40) == "LON BA NYC 4.00 {currency}4.00 END"
+}
+
+test "a side trip doesn't let a fare end at a connection or a gap" {
+  ending = "(TG HKT TG BKK M 90.00) Y 400.00 USD490.00 END"
+  flights = itinerary("LON-BKK-HKT-BKK")
+  expect summary("LON BA BKK {ending}", "LON-BKK-HKT-BKK") == "M 90.00 [1, 2]; Y 400.00 [0]"
+  expect explain("LON BA X/BKK {ending}", flights) fails :unreadable(37)
+  expect explain("LON BA DMK //BKK {ending}", itinerary("LON-DMK BKK-HKT-BKK")) fails :unreadable(
+    41
+  )
+}
+
 test "a line with two readings is ambiguous, until a space settles it" {
   flights = itinerary("LON-NYC-LON")
   expect explain("LONBANYCY1375.00BALONY1375.00USD1750.00END", flights) fails :ambiguous(_)

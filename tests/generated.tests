@@ -3,13 +3,14 @@
 import random { Rng }
 import ../fareline { explain, wrap_for_receipt }
 import ../src/helpers { city }
-import ../src/reading { Reading }
 import ../src/route { Flight }
-import ./model
+import ./model { decimal }
 
 const cities: List<Text> = ["LAX", "QQQ", "END"]
 const carriers: List<Text> = ["AA", "Q2", "9W", "XQ"]
 const names: List<Text> = ["", "Y", "Y1", "Y1", "Q1", "AAQQQ", "Q2LAXQ"]
+const currencies: List<Text> = ["USD", "NUC", "END"]
+const spaces: List<Text> = [" ", "  ", "\n", "\r\n", "\t"]
 const amounts: List<Int> = [0, 150, 1150, 1150, 1000]
 const strays: List<Text> = ["(", ")", "X/", "//LAX", "/-QQQ", "Q1.00", "1.00", "AALAX", "0", "."]
 
@@ -17,8 +18,6 @@ const strays: List<Text> = ["(", ")", "X/", "//LAX", "/-QQQ", "Q1.00", "1.00", "
 type Ticket { parts: List<Text>, flights: List<(Text, Text)> = [], here: Text, cents: Int = 0 }
 
 fn pick<T: Copy>(edit rng: Rng, items: [T]) -> T { items[rng.below(items.size)] }
-
-fn decimal(cents: Int) -> Text { "{cents / 100}.{(cents % 100).zero_pad(2)}" }
 
 fn Ticket.charge(edit self, edit rng: Rng, name: Str) {
   cents = pick(edit rng, amounts)
@@ -33,6 +32,7 @@ fn Ticket.fly(edit self, edit rng: Rng, to: Str, may_connect: Bool) {
   @flights.push((@here, to))
   @here = to
   if rng.chance(0.25) { @charge(edit rng, "Q") }
+  if rng.chance(0.05) { @charge(edit rng, "Q") }
 }
 
 fn Ticket.maybe_cross(edit self, edit rng: Rng, mark: Str) {
@@ -46,8 +46,14 @@ fn Ticket.maybe_side_trip(edit self, edit rng: Rng) {
   if rng.chance(0.8) { return }
   fork = copy @here
   @parts.push("(")
-  if rng.chance(0.5) { @fly(edit rng, pick(edit rng, cities), true) }
-  @maybe_cross(edit rng, if @parts.last() == "(" { "/-" } else { "//" })
+  if rng.chance(0.2) {
+    @fly(edit rng, pick(edit rng, cities), false)
+    @charge(edit rng, pick(edit rng, names))
+  }
+
+  is_under_way = rng.chance(0.5)
+  if is_under_way { @fly(edit rng, pick(edit rng, cities), true) }
+  @maybe_cross(edit rng, if is_under_way { "//" } else { "/-" })
   @fly(edit rng, fork, false)
   @charge(edit rng, pick(edit rng, names))
   @parts.push(")")
@@ -65,6 +71,7 @@ fn make_ticket(edit rng: Rng) -> Ticket {
     }
 
     ticket.fly(edit rng, pick(edit rng, cities), false)
+    ticket.maybe_side_trip(edit rng)
     ticket.charge(edit rng, pick(edit rng, names))
     ticket.maybe_side_trip(edit rng)
   }
@@ -74,25 +81,27 @@ fn make_ticket(edit rng: Rng) -> Ticket {
 
 fn Ticket.damage(edit self, edit rng: Rng) {
   at = rng.below(@parts.size)
-  match rng.below(4) {
+  match rng.below(5) {
     0 => _ = @parts.remove(at)
     1 => @parts.insert(at, pick(edit rng, strays))
     2 => @parts.swap(at, rng.below(@parts.size))
+    3 => {
+      // A flight becomes a connection, whether or not its journey goes on.
+      flights = List.filled_by(@parts.size, i => i).filter(i => carriers.has(@parts[i]))
+      @parts.insert(pick(edit rng, flights) + 1, "X/")
+    }
     else => @flights[at % @flights.size].0 = pick(edit rng, cities)
   }
 }
 
 fn Ticket.cramped(self, edit rng: Rng) -> Text {
-  @parts.map(part => if rng.chance(0.1) { "{part} " } else { "{part}" }).join("")
+  @parts
+    .map(part => if rng.chance(0.1) { "{part}{pick(edit rng, spaces)}" } else { "{part}" })
+    .join("")
 }
 
 fn Ticket.itinerary(self) -> List<Flight> {
   @flights.map(((from, to)) => Flight { from: city(from), to: city(to) })
-}
-
-fn charges(found: Reading) -> List<Text> {
-  fares = found.journeys.map(j => "{j.fare_name} {j.amount.units} {j.flights} {j.is_side_trip}")
-  (fares + found.surcharges.map(s => "surcharge {s.amount.units} on {s.flight}")).sorted()
 }
 
 test "it agrees with the model, on sound lines and damaged ones" (seed: Int) {
@@ -102,17 +111,18 @@ test "it agrees with the model, on sound lines and damaged ones" (seed: Int) {
     var ticket = make_ticket(edit rng)
     if round > 1 { ticket.damage(edit rng) }
     body = ticket.cramped(edit rng)
-    readings = model.readings(body, ticket.flights)
+    currency = pick(edit rng, currencies)
+    readings = model.readings(body, currency, ticket.flights)
 
-    for total in Set.of(readings.map(each => each.cents) + [ticket.cents + 1000, 1]) {
-      passing = readings.filter(each => each.cents == total).map(each => each.charges)
-      found = explain("{body}USD{decimal(total)}END", ticket.itinerary()) catch problem {
+    for total in Set.of(readings.map(each => each.total.units) + [ticket.cents + 1000, 1]) {
+      passing = readings.filter(each => each.total.units == total)
+      found = explain("{body}{currency}{decimal(total)}END", ticket.itinerary()) catch problem {
         match problem {
           :unreadable(_) => expect readings.is_empty()
           :wrong_total(_) => expect passing.is_empty() and not readings.is_empty()
           :ambiguous(rivals) => {
             expect passing.size >= 2 and rivals.first != rivals.second
-            expect passing.has(charges(rivals.first)) and passing.has(charges(rivals.second))
+            expect passing.has(rivals.first) and passing.has(rivals.second)
           }
           else => panic("{problem.message()}")
         }
@@ -120,7 +130,7 @@ test "it agrees with the model, on sound lines and damaged ones" (seed: Int) {
         continue
       }
 
-      expect passing == [charges(found)]
+      expect passing == [found]
     }
   }
 }
@@ -128,7 +138,7 @@ test "it agrees with the model, on sound lines and damaged ones" (seed: Int) {
 test "a receipt keeps every character, divides no part, and has only one reading" (seed: Int) {
   var rng = random.new(seed)
   ticket = make_ticket(edit rng)
-  parts = ticket.parts + ["USD", decimal(ticket.cents), "END"]
+  parts = ticket.parts + [pick(edit rng, currencies), decimal(ticket.cents), "END"]
   found = explain(parts.join(" "), ticket.itinerary())
 
   for width in 10..=30 {

@@ -1,23 +1,25 @@
 // A slow, plain reader, written from README.md's account of the dialect. It lists every division of
-// a line, and only then judges each as a whole. It calls none of the library's code.
+// a line, and only then judges each as a whole. It uses the library's types, but none of its code.
+
+import ../src/dialect { Money }
+import ../src/reading { Gap, Journey, Leg, Reading, Surcharge }
 
 type Kind = flight | connection | gap_in_fare | gap_between | surcharge | fare | open | close
+
+// `name` is a flight's carrier, or a fare's name.
 data Token { kind: Kind, city: Text = "", name: Text = "", cents: Int = 0 }
 data Division { tokens: List<Token> = [], rest: Text }
 
-// `charges` has a line for each amount, with the flights that it covers, sorted.
-pub data ModelReading { cents: Int, charges: List<Text> }
-
-// Returns every reading of a line, without its total, that follows the itinerary.
-pub fn readings(body: Str, flights: [(Text, Text)]) -> List<ModelReading> {
+// Returns every reading of a line, without its total, that follows the itinerary. Each has the
+// total that its own amounts come to.
+pub fn readings(body: Str, currency: Str, flights: [(Text, Text)]) -> List<Reading> {
   (origin, rest) = city_at(body.trim()) else return []
   divisions(rest)
     .filter(tokens => follows(origin, tokens, flights) and is_well_formed(tokens))
-    .map(tokens => ModelReading {
-      cents: tokens.sum(token => token.cents),
-      charges: charges(tokens),
-    })
+    .map(tokens => reading_of(origin, tokens, currency, flights))
 }
+
+pub fn decimal(cents: Int) -> Text { "{cents / 100}.{(cents % 100).zero_pad(2)}" }
 
 fn is_letter(byte: u8) -> Bool { 'A' <= byte <= 'Z' }
 
@@ -35,7 +37,7 @@ fn city_at(text: Str) -> (Str, Str)? {
 fn amount_at(text: Str) -> (Int, Str)? {
   (word, rest) = try cut(text, (try text.find('.')) + 3)
   cents = try word.replace(".", "").parse_digits(10)
-  if word == "{cents / 100}.{(cents % 100).zero_pad(2)}" { (cents, rest) } else { none }
+  if word == decimal(cents) { (cents, rest) } else { none }
 }
 
 // Tries each prefix of the text as a carrier, a mark and a fare's name.
@@ -50,11 +52,13 @@ fn first_tokens(text: Str) -> List<(Token, Text)> {
     if city_at(rest) is some((city, after)) {
       if word == "//" { found.push((Token { kind: :gap_in_fare, city }, after)) }
       if word == "/-" { found.push((Token { kind: :gap_between, city }, after)) }
-      if is_carrier { found.push((Token { kind: :flight, city }, after)) }
+      if is_carrier {
+        found.push((Token { kind: :flight, city, name: word }, after))
+      }
     }
 
     if is_carrier and rest.starts_with("X/") and city_at(rest[2..].trim()) is some((city, after)) {
-      found.push((Token { kind: :connection, city }, after))
+      found.push((Token { kind: :connection, city, name: word }, after))
     }
 
     (cents, after) = amount_at(rest) else continue
@@ -147,23 +151,75 @@ fn is_run_of_journeys(kinds: [Kind]) -> Bool {
   last is :fare | :gap_between
 }
 
-// A flight is covered by the next fare in its own trip.
-fn charges(tokens: [Token]) -> List<Text> {
+// A flight is covered by the next fare in its own trip. Returns the flights for each fare's token.
+fn covered_flights(tokens: [Token]) -> Map<Int, List<Size>> {
   trips = trip_numbers(tokens)
-  var lines = List<Text>(), covered = Map<Int, List<Int>>(), flown = 0
+  var covered = Map<Int, List<Size>>(), flown = 0
   for i, token in tokens {
-    if token.is_flown() {
-      var payer = i
-      while tokens[payer].kind is not :fare or trips[payer] != trips[i] { payer += 1 }
-      covered.get_or_insert(payer, []).push(flown)
-      flown += 1
-    }
+    if not token.is_flown() { continue }
+    var payer = i
+    while tokens[payer].kind is not :fare or trips[payer] != trips[i] { payer += 1 }
+    covered.get_or_insert(payer, []).push(flown)
+    flown += 1
+  }
 
-    if token.kind is :surcharge { lines.push("surcharge {token.cents} on {flown - 1}") }
-    if token.kind is :fare {
-      lines.push("{token.name} {token.cents} {covered[i]} {trips[i] > 0}")
+  covered
+}
+
+fn code(word: Str) -> [u8; 3] { [word[0], word[1], word[2]] }
+
+// The cities come from the itinerary, and the rest from the line.
+fn reading_of(origin: Str, tokens: [Token], currency: Str, flights: [(Text, Text)]) -> Reading {
+  cents = tokens.sum(token => token.cents)
+  spaced = "{origin} {tokens.map(token => token.text()).join(" ")} {currency}{decimal(cents)} END"
+  var reading = Reading {
+    currency: code(currency),
+    total: Money.units(cents),
+    spaced_line: spaced.replace("( ", "(").replace(" )", ")"),
+  }
+
+  (trips, covered) = (trip_numbers(tokens), covered_flights(tokens))
+  for i, token in tokens {
+    flown = tokens[..i].count(each => each.is_flown())
+    amount = Money.units(token.cents)
+    match token.kind {
+      :flight | :connection => reading.legs.push(Leg {
+        carrier: [token.name[0], token.name[1]],
+        from: code(flights[flown].0),
+        to: code(flights[flown].1),
+        is_connection: token.kind is :connection,
+      })
+      :gap_in_fare | :gap_between => reading.gaps.push(Gap {
+        from: code(flights[flown - 1].1),
+        to: code(flights[flown].0),
+        next_flight: flown,
+        is_in_fare: token.kind is :gap_in_fare,
+      })
+      :surcharge => reading.surcharges.push(Surcharge { flight: flown - 1, amount })
+      :fare => reading.journeys.push(Journey {
+        from: code(flights[covered[i][0]].0),
+        to: code(flights[covered[i][covered[i].size - 1]].1),
+        flights: covered[i],
+        fare_name: token.name,
+        amount,
+        is_side_trip: trips[i] > 0,
+      })
+      :open | :close => {}
     }
   }
 
-  lines.sorted()
+  reading
+}
+
+fn Token.text(self) -> Text {
+  match @kind {
+    :flight => "{@name} {@city}"
+    :connection => "{@name} X/{@city}"
+    :gap_in_fare => "//{@city}"
+    :gap_between => "/-{@city}"
+    :surcharge => "Q{decimal(@cents)}"
+    :fare => "{@name} {decimal(@cents)}".trim()
+    :open => "("
+    :close => ")"
+  }
 }
