@@ -1,6 +1,10 @@
 // How the pieces of a line are spelled. Spaces are optional, so the same bytes can often be read as
 // several pieces, and nothing here chooses among them.
 
+part proofs/dialect
+
+import ./syntax { after_piece, after_word, amount_word }
+
 // Three capital letters.
 pub type City = [u8; 3]
 
@@ -48,8 +52,14 @@ pub fn Piece.amount(self) -> Amount {
 // What the pieces add up to, in hundredths.
 pub spec fn sum_of(pieces: [Piece]) -> Int { pieces.sum(piece => piece.amount().units) }
 
-// Returns every piece that the text may begin with.
+// Returns every piece that the text may begin with, once each.
 pub fn candidates(text: [u8]) -> List<Candidate> {
+  claim every each in result { after_piece(text, each.piece) == each.rest }
+  claim every piece: Piece {
+    result.count(each => each.piece == piece)
+      == if after_piece(text, piece) is none { 0 } else { 1 }
+  }
+
   var found = List<Candidate>()
   if read_code(text) is some((city, rest)) { found.push(Candidate { piece: :origin(city), rest }) }
   if read_flight(text) is some(flight) { found.push(flight) }
@@ -58,7 +68,13 @@ pub fn candidates(text: [u8]) -> List<Candidate> {
   if after(text, "(") is some(rest) { found.push(Candidate { piece: :open_side_trip, rest }) }
   if after(text, ")") is some(rest) { found.push(Candidate { piece: :close_side_trip, rest }) }
 
-  for name_size in 0..=max_fare_name_size {
+  for name_size in 0..max_fare_name_size + 1 {
+    invariant every piece: Piece {
+      is_to_come = piece is :fare(fare) and fare.name.size >= name_size
+      found.count(each => each.piece == piece)
+        == if is_to_come or after_piece(text, piece) is none { 0 } else { 1 }
+    }
+
     if read_fare(text, name_size) is some(fare) { found.push(fare) }
   }
 
@@ -84,17 +100,50 @@ fn is_capital(byte: u8) -> Bool { byte is 'A'..='Z' }
 
 fn is_capital_or_digit(byte: u8) -> Bool { is_capital(byte) or byte.is_digit() }
 
+spec fn is_at_start(found: Candidate, text: [u8]) -> Bool {
+  after_piece(text, found.piece) == found.rest
+}
+
+spec fn is_not_missed(piece: Piece, text: [u8], found: Candidate?) -> Bool {
+  after_piece(text, piece) is none or found?.piece == piece
+}
+
+spec fn is_fare_with(piece: Piece, name_size: Int) -> Bool {
+  piece is :fare(fare) and fare.name.size == name_size
+}
+
 // Each reader below skips the spaces after what it has read, so none begins at a space.
 
-fn after(text: [u8], mark: [u8]) -> [u8]? { (try text.strip_prefix(mark)).trim_start() }
+fn after(text: [u8], mark: [u8]) -> [u8]? {
+  claim result == after_word(text, mark)
+
+  (try text.strip_prefix(mark)).trim_start()
+}
 
 fn read_code(text: [u8]) -> ([u8; 3], [u8])? {
+  claim if result is some((code, rest)) { syntax.is_code(code) and after_word(text, code) == rest }
+  claim every code: [u8; 3] {
+    if syntax.is_code(code) and text.starts_with(code) {
+      result is some((found, _)) and found == code
+    }
+  }
+
   [a, b, c, ..] = text else return none
   if not is_code([a, b, c]) { return none }
   ([a, b, c], text[3..].trim_start())
 }
 
 fn read_carrier(text: [u8]) -> (Carrier, [u8])? {
+  claim if result is some((code, rest)) {
+    syntax.is_carrier(code) and after_word(text, code) == rest
+  }
+
+  claim every code: Carrier {
+    if syntax.is_carrier(code) and text.starts_with(code) {
+      result is some((found, _)) and found == code
+    }
+  }
+
   [a, b, ..] = text else return none
   if not [a, b].all(is_capital_or_digit) or not [a, b].any(is_capital) { return none }
   ([a, b], text[2..].trim_start())
@@ -103,16 +152,31 @@ fn read_carrier(text: [u8]) -> (Carrier, [u8])? {
 // A leading zero is refused, or `Y2050.00` would be 50.00 under both the names Y2 and Y20, and no
 // total could settle it.
 fn read_amount(text: [u8]) -> (Amount, [u8])? {
+  claim if result is some((amount, rest)) { after_word(text, amount_word(amount)) == rest }
+  claim every amount: Amount {
+    if text.starts_with(amount_word(amount)) { result is some((found, _)) and found == amount }
+  }
+
   point = text.skip(0, digits)
   if point == 0 or (point > 1 and text[0] == '0') { return none }
   ['.', tenths, hundredths, ..] = text[point..] else return none
   if not tenths.is_digit() or not hundredths.is_digit() { return none }
 
-  end = point + 3
-  (try Money.read(try text[..end].utf8()), text[end..].trim_start())
+  whole = try text[..point].parse_digits(10)
+  cents = Int(tenths - '0') * 10 + Int(hundredths - '0')
+  units = try (try whole.checked_mul(100)).checked_add(cents)
+  proof has_one_spelling(text[..point], tenths, hundredths)
+  prove text[..point + 3] == text[..point] + ['.', tenths, hundredths]
+  prove text[..point + 3] == fixed_point_text(units, 2)
+  (Money.units(units), text[point + 3..].trim_start())
 }
 
 fn read_flight(text: [u8]) -> Candidate? {
+  claim if result is some(found) { found.piece is :flight(_) and is_at_start(found, text) }
+  claim every piece: Piece {
+    if piece is :flight(_) { is_not_missed(piece, text, result) }
+  }
+
   (carrier, after_carrier) = try read_carrier(text)
   after_mark = after(after_carrier, "X/")
   (to, rest) = try read_code(after_mark else after_carrier)
@@ -120,16 +184,35 @@ fn read_flight(text: [u8]) -> Candidate? {
 }
 
 fn read_gap(text: [u8]) -> Candidate? {
+  claim if result is some(found) { found.piece is :gap(_) and is_at_start(found, text) }
+  claim every piece: Piece {
+    if piece is :gap(_) { is_not_missed(piece, text, result) }
+  }
+
   (to, rest) = try read_code(try (after(text, "//") else after(text, "/-")))
   Candidate { piece: :gap(Crossing { to, is_in_fare: text.starts_with("//") }), rest }
 }
 
 fn read_surcharge(text: [u8]) -> Candidate? {
+  claim if result is some(found) { found.piece is :surcharge(_) and is_at_start(found, text) }
+  claim every piece: Piece {
+    if piece is :surcharge(_) { is_not_missed(piece, text, result) }
+  }
+
   (amount, rest) = try read_amount(try after(text, "Q"))
   Candidate { piece: :surcharge(amount), rest }
 }
 
 fn read_fare(text: [u8], name_size: Size) -> Candidate? {
+  require name_size <= max_fare_name_size
+  claim if result is some(found) {
+    is_fare_with(found.piece, name_size) and is_at_start(found, text)
+  }
+
+  claim every piece: Piece {
+    if is_fare_with(piece, name_size) { is_not_missed(piece, text, result) }
+  }
+
   if name_size > text.size { return none }
   name = text[..name_size]
   if not is_fare_name(name) { return none }
