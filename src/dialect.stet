@@ -84,6 +84,15 @@ pub fn candidates(text: [u8]) -> List<Candidate> {
 // Returns the part of the line before its total, and that total. A currency ends in a letter, so
 // there's only one way to read it.
 pub fn cut_total(line: [u8]) -> ([u8], Total)? {
+  claim every pieces: List<Piece> {
+    every total: Total {
+      syntax.spells_with_total(line, pieces, total)
+        == (result is some((body, stated)) and stated == total and syntax.spells(body, pieces))
+    }
+  } by {
+    line_is_body_and_total(line, pieces, total)
+  }
+
   before_end = (try line.trim_end().strip_suffix("END")).trim_end()
   last_other = try before_end.find_last_where(byte => not digits_and_point.has(byte))
   (amount, extra) = try read_amount(before_end[last_other + 1..])

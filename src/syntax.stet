@@ -1,6 +1,8 @@
 // How a line is written, for claims to use. It follows README.md's account of the dialect, and
 // calls none of the code that reads or writes a line.
 
+part proofs/syntax
+
 import ./dialect { Amount, Piece, Total }
 
 pub const spaces = ascii_set(" \t\n\r\u{c}")
@@ -19,7 +21,13 @@ pub spec fn words_of(piece: Piece) -> [List<u8>] {
   }
 }
 
-pub spec fn amount_word(amount: Amount) -> [u8] { fixed_point_text(amount.units, 2) }
+pub spec fn amount_word(amount: Amount) -> [u8] {
+  opaque
+
+  claim result.size >= 4 and every byte in result { byte is '0'..='9' | '.' }
+
+  fixed_point_text(amount.units, 2)
+}
 
 pub spec fn is_valid(piece: Piece) -> Bool {
   match piece {
@@ -50,16 +58,53 @@ pub spec fn is_fare_name(name: [u8]) -> Bool {
     or (name.size <= 8 and is_capital(name[0]) and is_alphanumeric(name) and name != "Q")
 }
 
+pub spec fn after_spaces(text: [u8]) -> [u8] { text.trim_start_chars(spaces) }
+
 // What follows the word and any spaces after it, or none if the text doesn't begin with that word.
 pub spec fn after_word(text: [u8], word: [u8]) -> [u8]? {
-  (try text.strip_prefix(word)).trim_start_chars(spaces)
+  claim if result is some(rest) {
+    rest.size + word.size <= text.size and rest == text[text.size - rest.size..]
+  }
+
+  after_spaces(try text.strip_prefix(word))
 }
 
 pub spec fn after_words(text: [u8], words: [List<u8>]) -> [u8]? {
+  claim if result is some(rest) {
+    rest.size <= text.size and rest == text[text.size - rest.size..]
+  }
+
   last = words.last() else return text
   after_word(try after_words(text, words[..words.size - 1]), last)
 }
 
 pub spec fn after_piece(text: [u8], piece: Piece) -> [u8]? {
   if is_valid(piece) { after_words(text, words_of(piece)) } else { none }
+}
+
+pub spec fn words_of_total(total: Total) -> [List<u8>] {
+  [total.currency[..], amount_word(total.amount), "END"]
+}
+
+// Whether the text is those words, each whole and in order, and nothing else but spaces.
+pub spec fn consists_of(text: [u8], words: [List<u8>]) -> Bool {
+  after_words(after_spaces(text), words) is some(rest) and rest.size == 0
+}
+
+pub spec fn words_of_all(pieces: [Piece]) -> [List<u8>] { pieces.flat_map(words_of) }
+
+pub spec fn are_valid(pieces: [Piece]) -> Bool {
+  every piece in pieces { is_valid(piece) }
+}
+
+// Whether a line without its total can be divided into these pieces.
+pub spec fn spells(body: [u8], pieces: [Piece]) -> Bool {
+  are_valid(pieces) and consists_of(body, words_of_all(pieces))
+}
+
+// Whether a whole line can be divided into these pieces and this total.
+pub spec fn spells_with_total(line: [u8], pieces: [Piece], total: Total) -> Bool {
+  are_valid(pieces)
+    and is_code(total.currency)
+    and consists_of(line, words_of_all(pieces) + words_of_total(total))
 }
