@@ -1,6 +1,9 @@
 // Which piece may come next in a line, given the itinerary and the pieces so far.
 
+part proofs/route
+
 import ./dialect { City, Crossing, Hop, Piece }
+import ./rules
 
 // One flight of the itinerary. If it leaves from somewhere other than where the last one landed,
 // the passenger goes there overland.
@@ -48,6 +51,19 @@ pub fn Progress.after(self, piece: Piece, itinerary: [Flight]) -> Progress? {
 // Returns whether the line may end here, with every flight flown and paid for.
 pub fn Progress.is_complete(self, itinerary: [Flight]) -> Bool {
   @flown == itinerary.size and @journey is :not_begun and @fork is none
+}
+
+pub spec fn progress_after(pieces: [Piece], itinerary: [Flight]) -> Progress? {
+  last = pieces.last() else return Progress.start()
+  (try progress_after(pieces[..pieces.size - 1], itinerary)).after(last, itinerary)
+}
+
+// Taking the pieces one at a time accepts just the lines that the rules do.
+pub proof fn agrees_with_the_rules(pieces: [Piece], itinerary: [Flight]) {
+  claim rules.follow(pieces, itinerary)
+    == (progress_after(pieces, itinerary) is some(progress) and progress.is_complete(itinerary))
+
+  steps_keep_the_rules(pieces, itinerary)
 }
 
 fn Progress.after_origin(self, city: City, itinerary: [Flight]) -> Progress? {
