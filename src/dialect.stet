@@ -52,13 +52,15 @@ pub fn Piece.amount(self) -> Amount {
 // What the pieces add up to, in hundredths.
 pub spec fn sum_of(pieces: [Piece]) -> Int { pieces.sum(piece => piece.amount().units) }
 
-// Returns every piece that the text may begin with, once each.
-pub fn candidates(text: [u8]) -> List<Candidate> {
-  claim every each in result { after_piece(text, each.piece) == each.rest }
-  claim every piece: Piece {
-    result.count(each => each.piece == piece)
-      == if after_piece(text, piece) is none { 0 } else { 1 }
+// Whether these are the pieces that the text may begin with, all of them and once each.
+pub spec fn are_candidates(found: [Candidate], text: [u8]) -> Bool {
+  (every each in found { is_at_start(each, text) }) and every piece: Piece {
+    found.count(each => each.piece == piece) == if after_piece(text, piece) is none { 0 } else { 1 }
   }
+}
+
+pub fn candidates(text: [u8]) -> List<Candidate> {
+  claim are_candidates(result, text)
 
   var found = List<Candidate>()
   if read_code(text) is some((city, rest)) { found.push(Candidate { piece: :origin(city), rest }) }

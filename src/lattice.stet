@@ -1,9 +1,13 @@
 // Finds every division of a line that follows the itinerary, whatever it adds up to. There can be
 // exponentially many, so they're kept as the paths of a graph.
 
+part proofs/lattice
+
 import ./budget { Budget }
-import ./dialect { Piece }
+import ./dialect { Candidate, Piece }
 import ./route { Flight, Progress }
+import ./rules
+import ./syntax
 
 // A piece, and the earlier node that it follows.
 pub data Link { from: Size, piece: Piece }
@@ -29,52 +33,136 @@ pub spec fn Lattice.paths(self, node: Int, sum: Int, skipped: Int) -> Int {
   @paths(link.from, sum - link.piece.amount().units, 0) + @paths(node, sum, skipped + 1)
 }
 
+// Counts the paths from the start to `node` that have just these pieces, apart from those that
+// arrive by one of its first `skipped` links.
+pub spec fn Lattice.ways(self, node: Int, pieces: [Piece], skipped: Int) -> Int {
+  decreases (
+    pieces.size,
+    if 0 <= node < @nodes.size { max(@nodes[node].size - skipped, 0) } else { 0 },
+  )
+  claim result >= 0
+
+  links = @nodes.get(node) else return 0
+  link = links.get(skipped) else return one_if(node == 0 and pieces.size == 0)
+  by_later_links = @ways(node, pieces, skipped + 1)
+  if pieces.last() != link.piece { return by_later_links }
+  @ways(link.from, pieces[..pieces.size - 1], 0) + by_later_links
+}
+
+// Counts the paths from start to end that have just these pieces.
+pub spec fn Lattice.times_held(self, pieces: [Piece]) -> Int { @ways(@nodes.size - 1, pieces, 0) }
+
+pub spec fn is_division(pieces: [Piece], body: [u8], itinerary: [Flight]) -> Bool {
+  syntax.spells(body, pieces) and rules.follow(pieces, itinerary)
+}
+
+spec fn one_if(condition: Bool) -> Int {
+  if condition { 1 } else { 0 }
+}
+
 // No division gets past this offset in the line.
 pub data Stuck { at: Size }
 
 // The links that arrive at one position, grouped by the progress that they make.
 type Arrivals = Map<Progress, List<Link>>
 
-spec fn come_before(links: [Link], node: Int) -> Bool {
-  every link in links { link.from < node }
-}
-
-spec fn all_come_before(arrivals: Arrivals, node: Int) -> Bool {
-  every _, links in arrivals { come_before(links, node) }
-}
+// The links that have yet to become nodes, by the position that they arrive at.
+type Waiting = Map<Int, Arrivals>
 
 // `body` is the line without its total.
 pub fn build(body: [u8], itinerary: [Flight], edit budget: Budget) -> Lattice {
+  require not itinerary.is_empty()
+
+  // It holds each division once, and nothing else.
+  claim if succeeds {
+    every pieces: List<Piece> {
+      result.times_held(pieces) == one_if(is_division(pieces, body, itinerary))
+    }
+  }
+
+  claim if fails Stuck(_) {
+    every pieces: List<Piece> { not is_division(pieces, body, itinerary) }
+  }
+
   var nodes = List<List<Link>>(), last_links = List<Link>(), furthest: Size = 0
-  var waiting = Map<Int, Arrivals>()
+  var waiting = Waiting()
   waiting[body.size - body.trim_start().size] = Map.of_pairs([(Progress.start(), List<Link>())])
 
+  // What each node stands for.
+  spec var places: [Place] = []
+
   for at in 0..body.size + 1 {
-    invariant every _, later in waiting { all_come_before(later, nodes.size) }
+    invariant is_built_before(at, places, nodes, last_links, waiting, body, itinerary)
 
     arrivals = waiting.swap_remove(at) else continue
     furthest = at
     candidates = dialect.candidates(body[at..])
 
     for progress, links in arrivals {
-      invariant all_come_before(arrivals, nodes.size)
+      invariant is_being_built(
+        at, arrivals, _rest, places, nodes, last_links, waiting, body, itinerary,
+      )
 
       if at == body.size and progress.is_complete(itinerary) { last_links.extend(links) }
-
-      for candidate in candidates {
-        invariant every _, later in waiting { all_come_before(later, nodes.size + 1) }
-
-        next = progress.after(candidate.piece, itinerary) else continue
-        budget.spend_step()
-        edit later = waiting.get_or_insert(body.size - candidate.rest.size, Map())
-        later.get_or_insert(next, []).push(Link { from: nodes.size, piece: candidate.piece })
-      }
-
+      link_onward(edit waiting, nodes.size, at, progress, candidates, body, itinerary, edit budget)
       nodes.push(links)
+      spec places = places + [Place { at, progress }]
     }
+  }
+
+  prove is_finished(places, nodes, last_links, body, itinerary)
+  prove every pieces: List<Piece> {
+    if is_division(pieces, body, itinerary) { last_links.size > 0 }
+  } by {
+    division_has_a_last_link(places, nodes, last_links, pieces, body, itinerary)
   }
 
   if last_links.is_empty() { fail Stuck { at: furthest } }
   nodes.push(last_links)
-  Lattice { nodes }
+  lattice = Lattice { nodes }
+  proof holds_each_division(lattice, places, body, itinerary)
+  lattice
+}
+
+// Adds a link from the node `from` for each of the candidates that may come next there.
+fn link_onward(
+  edit waiting: Waiting,
+  from: Size,
+  at: Size,
+  progress: Progress,
+  candidates: [Candidate],
+  body: [u8],
+  itinerary: [Flight],
+  edit budget: Budget,
+) {
+  proved require at <= body.size and dialect.are_candidates(candidates, body[at..])
+  proved require are_all_from_before(waiting, from)
+  spec here = Place { at, progress }
+  claim are_all_from_before(waiting, from + 1)
+  claim if succeeds {
+    has_gained(waiting, old waiting, from, here, candidates, body, itinerary)
+  }
+
+  for done, candidate in candidates {
+    invariant are_all_from_before(waiting, from + 1)
+    invariant has_gained(waiting, old waiting, from, here, candidates[..done], body, itinerary)
+
+    proof unfold here.after(candidate.piece, body, itinerary)
+    next = progress.after(candidate.piece, itinerary) else continue
+    budget.spend_step()
+    end = body.size - candidate.rest.size
+    add_link(edit waiting, end, next, Link { from, piece: candidate.piece })
+  }
+}
+
+fn add_link(edit waiting: Waiting, at: Int, progress: Progress, take link: Link) {
+  proved require are_all_from_before(waiting, link.from + 1)
+  claim are_all_from_before(waiting, (old link).from + 1)
+  claim every place: Place {
+    waiting_at(waiting, place)
+      == waiting_at(old waiting, place)
+        + if place == Place { at, progress } { [old link] } else { [] }
+  }
+
+  waiting.get_or_insert(at, Map()).get_or_insert(progress, []).push(link)
 }

@@ -79,6 +79,10 @@ pub spec fn after_words(text: [u8], words: [List<u8>]) -> [u8]? {
 }
 
 pub spec fn after_piece(text: [u8], piece: Piece) -> [u8]? {
+  claim if result is some(rest) {
+    rest.size < text.size and rest == text[text.size - rest.size..]
+  }
+
   if is_valid(piece) { after_words(text, words_of(piece)) } else { none }
 }
 
