@@ -1,5 +1,7 @@
 // Uses the stated total to choose among a line's divisions.
 
+part proofs/search
+
 import ./budget { Budget }
 import ./dialect { Piece }
 import ./lattice { Lattice, Link }
@@ -10,11 +12,6 @@ data Goal { node: Size, sum: Int }
 
 // A goal that the search is working on. `found_before` is how many divisions it had when it began.
 data Attempt { goal: Goal, links_tried: Size = 0, found_before: Size }
-
-// Counts the matching paths that the attempts have yet to try.
-spec fn untried(lattice: Lattice, attempts: [Attempt]) -> Int {
-  attempts.sum(each => lattice.paths(each.goal.node, each.goal.sum, each.links_tried))
-}
 
 // Returns the divisions that add up to `total` hundredths. It stops at two, since that's enough to
 // make the line ambiguous.
@@ -29,6 +26,17 @@ pub fn matching_divisions(lattice: Lattice, total: Int, edit budget: Budget) -> 
 
   spec matching = lattice.paths(lattice.nodes.size - 1, total, 0)
   claim if succeeds { result.size == min(matching, 2) }
+
+  // Each is one of the lattice's paths, and none is left out unless there are two.
+  claim if succeeds {
+    every pieces: List<Piece> { result.count_of(pieces) <= lattice.times_held(pieces) }
+  }
+
+  claim if succeeds and result.size < 2 {
+    every pieces: List<Piece> {
+      if lattice.times_held(pieces) > 0 and dialect.sum_of(pieces) == total { result.has(pieces) }
+    }
+  }
 
   estimates = sums.estimate(lattice, total)
   var found = List<List<Piece>>(), hopeless = Set<Goal>()
@@ -55,6 +63,10 @@ pub fn matching_divisions(lattice: Lattice, total: Int, edit budget: Budget) -> 
 
     invariant attempts.is_empty() or trail.size == attempts.size - 1
     invariant every i, each in attempts { each.goal.sum + dialect.sum_of(trail[..i]) == total }
+    invariant every pieces: List<Piece> {
+      found.count_of(pieces) + untried_ways(lattice, attempts, trail, pieces)
+        <= lattice.times_held(pieces)
+    }
 
     link = lattice.nodes[attempt.goal.node].get(attempt.links_tried) else {
       if attempt.goal == Goal { node: 0, sum: 0 } { found.push(trail.reversed()) }
@@ -71,6 +83,15 @@ pub fn matching_divisions(lattice: Lattice, total: Int, edit budget: Budget) -> 
       attempts.push(Attempt { goal, found_before: found.size })
       trail.push(link.piece)
     }
+  }
+
+  // A matching path that wasn't found would be one more than the count.
+  prove every pieces: List<Piece> {
+    if found.size < 2 and not found.has(pieces) and dialect.sum_of(pieces) == total {
+      lattice.times_held(pieces) == 0
+    }
+  } by {
+    paths_cover_ways(lattice, lattice.nodes.size - 1, total, 0, found.first(), pieces)
   }
 
   found
