@@ -1,8 +1,10 @@
 // What one division of a line means. A flight is known by its index in the itinerary.
 
 import ./dialect { Amount, Carrier, City, Currency, Piece, Total }
+import ./meaning
 import ./receipt
 import ./route { Flight, Progress }
+import ./rules
 
 // A flight, as the line gives it. At a connection the passenger only changes planes.
 pub data Leg { carrier: Carrier, from: City, to: City, is_connection: Bool }
@@ -60,9 +62,33 @@ pub spec fn Reading.pays_once_for_each_flight(self) -> Bool {
   }
 }
 
-// The pieces have to be a whole division. They're put through the route's rules once more, so that
-// what's claimed here doesn't rest on the lattice or the search.
+// Every fare covers a flight, and the passenger stops where its last one lands.
+pub spec fn Reading.ends_no_fare_at_a_connection(self) -> Bool {
+  every journey in @journeys { @is_stop(journey.flights.last()) }
+}
+
+spec fn Reading.is_stop(self, flight: Int?) -> Bool {
+  flight is some(index) and @legs.get(index) is some(leg) and not leg.is_connection
+}
+
+// A gap is shown just where a flight leaves from somewhere other than where the last one landed.
+pub spec fn Reading.shows_each_gap(self, itinerary: [Flight]) -> Bool {
+  (every gap in @gaps { gap.is_in(itinerary) }) and every next in 1..@legs.size {
+    @legs[next - 1].to == @legs[next].from or @gaps.any(gap => gap.next_flight == next)
+  }
+}
+
+spec fn Gap.is_in(self, itinerary: [Flight]) -> Bool {
+  @from != @to
+    and itinerary.get(@next_flight - 1)?.to == @from
+    and itinerary.get(@next_flight)?.from == @to
+}
+
+// It follows the route once more, to know where the side trips are.
 pub fn assemble(pieces: [Piece], total: Total, itinerary: [Flight]) -> Reading {
+  proved require rules.follow(pieces, itinerary)
+  claim meaning.lists(result, pieces, itinerary) and result.currency == total.currency
+  claim result.ends_no_fare_at_a_connection() and result.shows_each_gap(itinerary)
   claim result.follows(itinerary) and result.pays_once_for_each_flight()
   claim every extra in result.surcharges { extra.flight < result.legs.size }
   claim result.charged() == dialect.sum_of(pieces) and result.total == total.amount
@@ -75,6 +101,18 @@ pub fn assemble(pieces: [Piece], total: Total, itinerary: [Flight]) -> Reading {
   var unpaid = List<Size>(), interrupted = List<Size>()
 
   for at, piece in pieces {
+    invariant progress.sums_up(pieces[..at]) and reading.currency == total.currency
+    invariant meaning.lists(reading, pieces[..at], itinerary)
+    invariant unpaid == rules.awaiting_fare(pieces[..at], rules.trip(pieces[..at]))
+    invariant interrupted
+      == if progress.fork is none { [] } else { rules.awaiting_fare(pieces[..at], 0) }
+    invariant reading.ends_no_fare_at_a_connection() and reading.shows_each_gap(itinerary)
+    invariant if progress.journey is :may_end { reading.is_stop(unpaid.last()) }
+    invariant if progress.fork?.journey is some(:may_end) { reading.is_stop(interrupted.last()) }
+    invariant progress.city is none
+      or reading.legs.last()?.to == city
+      or (itinerary.get(progress.flown)?.from == city
+        and (progress.flown == 0 or reading.gaps.last()?.next_flight == progress.flown))
     invariant reading.charged() == dialect.sum_of(pieces[..at]) and reading.total == total.amount
     invariant progress.flown <= itinerary.size and reading.follows(itinerary[..progress.flown])
     invariant progress.city is none or progress.city == city
@@ -86,6 +124,9 @@ pub fn assemble(pieces: [Piece], total: Total, itinerary: [Flight]) -> Reading {
         == if 0 <= flight < reading.legs.size { 1 } else { 0 }
     }
 
+    proof rules.each_comes_next(pieces, at, itinerary)
+    proof route.step_keeps_the_rules(progress, pieces[..at], piece, itinerary)
+    prove pieces[..at + 1] == pieces[..at] + [piece] and pieces[..at + 1][..at] == pieces[..at]
     progress = progress.after(piece, itinerary) else panic("a division follows the route")
     match piece {
       :origin(origin) => city = origin

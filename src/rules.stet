@@ -19,6 +19,13 @@ pub spec fn may_begin_line(pieces: [Piece], itinerary: [Flight]) -> Bool {
   may_begin_line(before, itinerary) and may_come_next(before, last, itinerary)
 }
 
+pub proof fn each_comes_next(pieces: [Piece], at: Int, itinerary: [Flight]) {
+  require may_begin_line(pieces, itinerary), 0 <= at < pieces.size
+  claim may_come_next(pieces[..at], pieces[at], itinerary)
+
+  if at < pieces.size - 1 { each_comes_next(pieces[..pieces.size - 1], at, itinerary) }
+}
+
 pub spec fn may_come_next(before: [Piece], piece: Piece, itinerary: [Flight]) -> Bool {
   next = itinerary.get(flight_count(before))
   here = last_city(before) else return piece is :origin(city) and next?.from == city
@@ -81,6 +88,19 @@ pub spec fn last_move(pieces: [Piece], in_trip: Int) -> Piece? {
 // Whether a journey awaits its fare after this move.
 pub spec fn is_under_way(move: Piece?) -> Bool {
   move is some(:flight(_)) or (move is some(:gap(crossing)) and crossing.is_in_fare)
+}
+
+// The indexes of one trip's flights since its last fare. Its next fare covers just these.
+pub spec fn awaiting_fare(pieces: [Piece], in_trip: Int) -> [Int] {
+  claim if in_trip > side_trip_count(pieces) { result.size == 0 }
+
+  last = pieces.last() else return []
+  before = pieces[..pieces.size - 1]
+  match last {
+    :fare(_) if trip(pieces) == in_trip => []
+    :flight(_) if trip(pieces) == in_trip => awaiting_fare(before, in_trip) + [flight_count(before)]
+    else => awaiting_fare(before, in_trip)
+  }
 }
 
 // The pieces before the last opening bracket.
