@@ -4,12 +4,15 @@
 must only panic explicitly
 
 import ./src/budget { Budget, OutOfSteps }
-import ./src/dialect { Amount }
+import ./src/dialect { Amount, Piece, Total }
 import ./src/lattice { Stuck }
+import ./src/meaning
 import ./src/reading { Reading }
 import ./src/receipt { TooNarrow }
 import ./src/route { Flight }
+import ./src/rules
 import ./src/search
+import ./src/syntax
 
 // A value for `max_steps`. A line that takes them all costs a fraction of a second.
 export const default_max_steps = 1_000_000
@@ -44,13 +47,29 @@ export fn Problem.message(self) -> Text {
   }
 }
 
-// What the rules ask of any reading that's shown.
-spec fn passes(found: Reading, line: [u8], itinerary: [Flight]) -> Bool {
-  dialect.cut_total(line) is some((_, stated))
-    and found.total == stated.amount
-    and found.charged() == stated.amount.units
+// One way to read a whole line.
+data Division { pieces: List<Piece>, total: Total }
+
+// The line spells it, its cities follow the itinerary, and its amounts add up to its total.
+spec fn Division.passes(self, line: [u8], itinerary: [Flight]) -> Bool {
+  syntax.spells_with_total(line, @pieces, @total)
+    and rules.follow(@pieces, itinerary)
+    and dialect.sum_of(@pieces) == @total.amount.units
+}
+
+spec fn Division.is_shown_by(self, found: Reading, itinerary: [Flight]) -> Bool {
+  meaning.lists(found, @pieces, itinerary)
+    and found.currency == @total.currency
+    and found.total == @total.amount
+}
+
+// What a passenger relies on in any reading that's shown, whatever the dialect's rules are.
+spec fn is_fair(found: Reading, itinerary: [Flight]) -> Bool {
+  found.charged() == found.total.units
     and found.follows(itinerary)
     and found.pays_once_for_each_flight()
+    and found.ends_no_fare_at_a_connection()
+    and found.shows_each_gap(itinerary)
     and every extra in found.surcharges { extra.flight < itinerary.size }
 }
 
@@ -58,9 +77,40 @@ spec fn passes(found: Reading, line: [u8], itinerary: [Flight]) -> Bool {
 // The line may hold any bytes. `max_steps` limits the time and memory that the call takes.
 export fn explain(line: [u8], itinerary: [Flight], max_steps: Int = default_max_steps) -> Reading
     fails Problem {
-  claim if succeeds { passes(result, line, itinerary) }
+  // A reading is never a guess.
+  claim if succeeds {
+    any only: Division {
+      only.passes(line, itinerary)
+        and only.is_shown_by(result, itinerary)
+        and every other: Division { other == only or not other.passes(line, itinerary) }
+    }
+  }
+
+  // A line is called ambiguous only if it is.
   claim if fails :ambiguous(rivals) {
-    passes(rivals.first, line, itinerary) and passes(rivals.second, line, itinerary)
+    any first: Division {
+      any second: Division {
+        first != second
+          and first.passes(line, itinerary)
+          and second.passes(line, itinerary)
+          and first.is_shown_by(rivals.first, itinerary)
+          and second.is_shown_by(rivals.second, itinerary)
+      }
+    }
+  }
+
+  // Nor is a line refused if it has a reading, unless the steps run out or the itinerary is bad.
+  claim if fails :no_total or fails :unreadable(_) or fails :wrong_total(_) {
+    every division: Division { not division.passes(line, itinerary) }
+  }
+
+  claim (fails :no_flights) == itinerary.is_empty()
+  claim (fails :bad_flight(_))
+    == itinerary.any(flight => not (syntax.is_code(flight.from) and syntax.is_code(flight.to)))
+
+  claim if succeeds { is_fair(result, itinerary) }
+  claim if fails :ambiguous(rivals) {
+    is_fair(rivals.first, itinerary) and is_fair(rivals.second, itinerary)
   }
 
   if itinerary.is_empty() { fail :no_flights }
@@ -83,6 +133,7 @@ export fn explain(line: [u8], itinerary: [Flight], max_steps: Int = default_max_
     }
   }
 
+  prove every pieces in divisions { Division { pieces, total }.passes(line, itinerary) }
   match divisions {
     [] => fail :wrong_total(total.amount)
     [only] => reading.assemble(only, total, itinerary)
