@@ -50,9 +50,13 @@ export fn Problem.message(self) -> Text {
 // One way to read a whole line.
 data Division { pieces: List<Piece>, total: Total }
 
+spec fn Division.is_spelled_by(self, text: [u8]) -> Bool {
+  syntax.spells_with_total(text, @pieces, @total)
+}
+
 // The line spells it, its cities follow the itinerary, and its amounts add up to its total.
 spec fn Division.passes(self, line: [u8], itinerary: [Flight]) -> Bool {
-  syntax.spells_with_total(line, @pieces, @total)
+  @is_spelled_by(line)
     and rules.follow(@pieces, itinerary)
     and dialect.sum_of(@pieces) == @total.amount.units
 }
@@ -61,15 +65,17 @@ spec fn Division.is_shown_by(self, found: Reading, itinerary: [Flight]) -> Bool 
   meaning.lists(found, @pieces, itinerary)
     and found.currency == @total.currency
     and found.total == @total.amount
+    and @is_spelled_by(found.spaced_line.bytes)
 }
 
 // What a passenger relies on in any reading that's shown, whatever the dialect's rules are.
-spec fn is_fair(found: Reading, itinerary: [Flight]) -> Bool {
+spec fn is_fair(found: Reading, line: [u8], itinerary: [Flight]) -> Bool {
   found.charged() == found.total.units
     and found.follows(itinerary)
     and found.pays_once_for_each_flight()
     and found.ends_no_fare_at_a_connection()
     and found.shows_each_gap(itinerary)
+    and syntax.without_spaces(found.spaced_line.bytes) == syntax.without_spaces(line)
     and every extra in found.surcharges { extra.flight < itinerary.size }
 }
 
@@ -108,9 +114,9 @@ export fn explain(line: [u8], itinerary: [Flight], max_steps: Int = default_max_
   claim (fails :bad_flight(_))
     == itinerary.any(flight => not (syntax.is_code(flight.from) and syntax.is_code(flight.to)))
 
-  claim if succeeds { is_fair(result, itinerary) }
+  claim if succeeds { is_fair(result, line, itinerary) }
   claim if fails :ambiguous(rivals) {
-    is_fair(rivals.first, itinerary) and is_fair(rivals.second, itinerary)
+    is_fair(rivals.first, line, itinerary) and is_fair(rivals.second, line, itinerary)
   }
 
   if itinerary.is_empty() { fail :no_flights }
@@ -134,6 +140,10 @@ export fn explain(line: [u8], itinerary: [Flight], max_steps: Int = default_max_
   }
 
   prove every pieces in divisions { Division { pieces, total }.passes(line, itinerary) }
+  prove every pieces in divisions {
+    syntax.without_spaces(line) == syntax.characters(pieces, total)
+  }
+
   match divisions {
     [] => fail :wrong_total(total.amount)
     [only] => reading.assemble(only, total, itinerary)

@@ -5,6 +5,7 @@ import ./meaning
 import ./receipt
 import ./route { Flight, Progress }
 import ./rules
+import ./syntax
 
 // A flight, as the line gives it. At a connection the passenger only changes planes.
 pub data Leg { carrier: Carrier, from: City, to: City, is_connection: Bool }
@@ -87,6 +88,8 @@ spec fn Gap.is_in(self, itinerary: [Flight]) -> Bool {
 // It follows the route once more, to know where the side trips are.
 pub fn assemble(pieces: [Piece], total: Total, itinerary: [Flight]) -> Reading {
   proved require rules.follow(pieces, itinerary)
+  proved require syntax.are_valid(pieces) and syntax.is_code(total.currency)
+  claim syntax.spells_with_total(result.spaced_line.bytes, pieces, total)
   claim meaning.lists(result, pieces, itinerary) and result.currency == total.currency
   claim result.ends_no_fare_at_a_connection() and result.shows_each_gap(itinerary)
   claim result.follows(itinerary) and result.pays_once_for_each_flight()

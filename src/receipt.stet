@@ -1,6 +1,9 @@
 // Writes a line for a receipt, with spaces between its pieces and breaks only at those spaces.
 
+part proofs/receipt
+
 import ./dialect { Piece, Total }
+import ./syntax { consists_of }
 
 // A word of the line doesn't fit. This is the narrowest width that would do.
 pub data TooNarrow { needed: Size }
@@ -8,17 +11,27 @@ pub data TooNarrow { needed: Size }
 // Writes the line with single spaces, in a way that has no other reading. No space is inside an
 // amount or a code.
 pub fn spaced_line(pieces: [Piece], total: Total) -> Text {
+  proved require syntax.are_valid(pieces) and syntax.is_code(total.currency)
+  claim syntax.spells_with_total(result.bytes, pieces, total)
+
   var line = ""
-  for piece in pieces {
+  for at, piece in pieces {
+    invariant consists_of(line.bytes, syntax.words_of_all(pieces[..at]))
+
+    proof one_more_piece(line.bytes, pieces, at)
     hugs_last = line.is_empty() or line.ends_with("(") or piece is :close_side_trip
     if not hugs_last { line.push(' ') }
     line.add(spelling(piece))
   }
 
+  proof total_ends_the_line(line.bytes, syntax.words_of_all(pieces), total)
   "{line} {letters(total.currency)}{total.amount} END"
 }
 
 fn spelling(piece: Piece) -> Text {
+  proved require syntax.is_valid(piece)
+  claim result.bytes == spelled(piece)
+
   match piece {
     :origin(city) => letters(city)
     :flight(hop) if hop.is_connection => "{letters(hop.carrier)} X/{letters(hop.to)}"
@@ -33,7 +46,12 @@ fn spelling(piece: Piece) -> Text {
   }
 }
 
-fn letters(code: [u8]) -> Text { Text.from_latin1(code) }
+fn letters(code: [u8]) -> Text {
+  proved require every byte in code { byte < 128 }
+  claim result.bytes == code
+
+  Text.from_latin1(code)
+}
 
 // Nothing is lost, moved or divided: the only change is that some spaces become line feeds.
 pub spec fn breaks_only_at_spaces(text: [u8], wrapped: [u8]) -> Bool {

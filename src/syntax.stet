@@ -60,6 +60,12 @@ pub spec fn is_fare_name(name: [u8]) -> Bool {
 
 pub spec fn after_spaces(text: [u8]) -> [u8] { text.trim_start_chars(spaces) }
 
+pub spec fn without_spaces(text: [u8]) -> [u8] { text.filter(byte => not spaces.has(byte)) }
+
+pub spec fn has_no_spaces(word: [u8]) -> Bool {
+  every byte in word { not spaces.has(byte) }
+}
+
 // What follows the word and any spaces after it, or none if the text doesn't begin with that word.
 pub spec fn after_word(text: [u8], word: [u8]) -> [u8]? {
   claim if result is some(rest) {

@@ -45,3 +45,65 @@ pub proof fn less_text(text: [u8], more: [u8], words: [List<u8>], rest: [u8]) {
     spaces_join(kept[last.size..], more)
   }
 }
+
+pub proof fn texts_join(
+  first: [u8],
+  first_words: [List<u8>],
+  second: [u8],
+  second_words: [List<u8>],
+) {
+  require consists_of(first, first_words), consists_of(second, second_words)
+  claim consists_of(first + second, first_words + second_words)
+
+  more_text(first, second, first_words, [])
+  words_join(after_spaces(first + second), first_words, second_words)
+}
+
+// Adds a word to a text, with or without a space before it.
+pub proof fn one_more_word(text: [u8], words: [List<u8>], word: [u8]) {
+  require consists_of(text, words), has_no_spaces(word)
+  claim consists_of(text + word, words + [word]) and consists_of(text + " " + word, words + [word])
+
+  texts_join(text, words, word, [word])
+  texts_join(text, words, " ", [])
+  texts_join(text + " ", words, word, [word])
+}
+
+pub spec fn characters(pieces: [Piece], total: Total) -> [u8] {
+  opaque
+
+  (words_of_all(pieces) + words_of_total(total)).flat_map(without_spaces)
+}
+
+// Two lines with the same pieces differ only in their spaces.
+pub proof fn pieces_fix_the_characters(line: [u8], pieces: [Piece], total: Total) {
+  about spells_with_total(line, pieces, total)
+  claim if spells_with_total(line, pieces, total) {
+    without_spaces(line) == characters(pieces, total)
+  }
+
+  if spells_with_total(line, pieces, total) {
+    only_spaces_are_dropped(line, words_of_all(pieces) + words_of_total(total), [])
+  }
+}
+
+proof fn only_spaces_are_dropped(text: [u8], words: [List<u8>], rest: [u8]) {
+  require after_words(after_spaces(text), words) == rest
+  claim without_spaces(text) == words.flat_map(without_spaces) + without_spaces(rest)
+
+  if words.last() is some(last)
+      and after_words(after_spaces(text), words[..words.size - 1]) is some(before) {
+    only_spaces_are_dropped(text, words[..words.size - 1], before)
+    prove words == words[..words.size - 1] + [last] and before == last + before[last.size..]
+    skipping_drops_spaces(before[last.size..])
+  } else {
+    skipping_drops_spaces(text)
+  }
+}
+
+proof fn skipping_drops_spaces(text: [u8]) {
+  claim without_spaces(after_spaces(text)) == without_spaces(text)
+
+  spec start = text.skip(0, spaces)
+  prove text == text[..start] + text[start..] and without_spaces(text[..start]).size == 0
+}
