@@ -162,6 +162,21 @@ export fn wrap_for_receipt(explained: Reading, width: Int) -> Text fails TooNarr
   claim if succeeds { receipt.breaks_only_at_spaces(line, result.bytes) }
   claim if succeeds and width >= 0 { not receipt.has_run_over(width, result.bytes, '\n') }
   claim if fails and width >= 0 { receipt.has_run_over(width, line, ' ') }
+  claim if fails TooNarrow(narrow) { receipt.is_longest_word_size(narrow.needed, line) }
 
-  receipt.wrap(explained.spaced_line, width)
+  // The receipt still spells the reading's pieces, so no amount or code is divided or lost.
+  claim if succeeds {
+    every division: Division {
+      if division.is_spelled_by(line) { division.is_spelled_by(result.bytes) }
+    }
+  }
+
+  wrapped = receipt.wrap(explained.spaced_line, width)
+  prove every division: Division {
+    if division.is_spelled_by(line) { division.is_spelled_by(wrapped.bytes) }
+  } by {
+    receipt.breaks_keep_the_pieces(line, wrapped.bytes, division.pieces, division.total)
+  }
+
+  wrapped
 }

@@ -65,6 +65,10 @@ pub spec fn has_run_over(width: Int, text: [u8], separator: u8) -> Bool {
   any start in 0..text.size - width { is_run(text, start, start + width + 1, separator) }
 }
 
+pub spec fn is_longest_word_size(size: Int, text: [u8]) -> Bool {
+  has_run_over(size - 1, text, ' ') and not has_run_over(size, text, ' ')
+}
+
 spec fn is_run(text: [u8], start: Int, end: Int, separator: u8) -> Bool {
   0 <= start and end <= text.size and every i in start..end { text[i] != separator }
 }
@@ -74,6 +78,7 @@ pub fn wrap(text: Str, width: Int) -> Text {
   claim if succeeds { breaks_only_at_spaces(text.bytes, result.bytes) }
   claim if succeeds and width >= 0 { not has_run_over(width, result.bytes, '\n') }
   claim if fails and width >= 0 { has_run_over(width, text.bytes, ' ') }
+  claim if fails TooNarrow(narrow) { is_longest_word_size(narrow.needed, text.bytes) }
 
   var wrapped = copy text.bytes, row_start = 0, word_start = 0
   for at, byte in text.bytes {
@@ -99,7 +104,22 @@ pub fn wrap(text: Str, width: Int) -> Text {
 }
 
 fn longest_word_size(text: Str) -> Size {
-  var longest: Size = 0
-  for word in text.split(' ') { longest = max(longest, word.size) }
+  claim is_longest_word_size(result, text.bytes)
+
+  var longest: Size = 0, word_start = 0
+  for at, byte in text.bytes {
+    invariant 0 <= word_start <= at
+      and at - word_start <= longest
+      and is_run(text.bytes, word_start, at, ' ')
+    invariant word_start == 0 or text.bytes[word_start - 1] == ' '
+    invariant has_run_over(longest - 1, text.bytes, ' ')
+    invariant every start in 0..word_start {
+      not is_run(text.bytes, start, start + longest + 1, ' ')
+    }
+
+    if byte == ' ' { word_start = at + 1 }
+    longest = max(longest, at + 1 - word_start)
+  }
+
   longest
 }

@@ -58,3 +58,50 @@ proof fn total_ends_the_line(line: [u8], words: [List<u8>], total: Total) {
     "END",
   )
 }
+
+proof fn breaks_are_skipped(text: [u8], wrapped: [u8]) {
+  require breaks_only_at_spaces(text, wrapped)
+  claim breaks_only_at_spaces(syntax.after_spaces(text), syntax.after_spaces(wrapped))
+
+  prove text.skip(0, syntax.spaces) == wrapped.skip(0, syntax.spaces)
+}
+
+proof fn breaks_keep_the_words(text: [u8], wrapped: [u8], words: [List<u8>], rest: [u8]) {
+  require breaks_only_at_spaces(text, wrapped), syntax.after_words(text, words) == rest
+  require every word in words { syntax.has_no_spaces(word) }
+  claim syntax.after_words(wrapped, words) is some(other) and breaks_only_at_spaces(rest, other)
+
+  if words.last() is some(last)
+      and syntax.after_words(text, words[..words.size - 1]) is some(before) {
+    breaks_keep_the_words(text, wrapped, words[..words.size - 1], before)
+    if syntax.after_words(wrapped, words[..words.size - 1]) is some(other) {
+      prove other[..last.size] == last
+      breaks_are_skipped(before[last.size..], other[last.size..])
+    }
+  }
+}
+
+proof fn words_have_no_spaces(pieces: [Piece]) {
+  require syntax.are_valid(pieces)
+  claim every word in syntax.words_of_all(pieces) { syntax.has_no_spaces(word) }
+
+  if pieces.last() is some(last) {
+    words_have_no_spaces(pieces[..pieces.size - 1])
+    prove pieces == pieces[..pieces.size - 1] + [last]
+    prove every word in syntax.words_of(last) { syntax.has_no_spaces(word) }
+  }
+}
+
+pub proof fn breaks_keep_the_pieces(text: [u8], wrapped: [u8], pieces: [Piece], total: Total) {
+  require breaks_only_at_spaces(text, wrapped), syntax.spells_with_total(text, pieces, total)
+  claim syntax.spells_with_total(wrapped, pieces, total)
+
+  words_have_no_spaces(pieces)
+  breaks_are_skipped(text, wrapped)
+  breaks_keep_the_words(
+    syntax.after_spaces(text),
+    syntax.after_spaces(wrapped),
+    syntax.words_of_all(pieces) + syntax.words_of_total(total),
+    [],
+  )
+}
