@@ -83,6 +83,9 @@ spec fn is_fair(found: Reading, line: [u8], itinerary: [Flight]) -> Bool {
 // The line may hold any bytes. `max_steps` limits the time and memory that the call takes.
 export fn explain(line: [u8], itinerary: [Flight], max_steps: Int = default_max_steps) -> Reading
     fails Problem {
+  claim terminates
+  claim never panics
+
   // A reading is never a guess.
   claim if succeeds {
     any only: Division {
@@ -158,6 +161,9 @@ export fn explain(line: [u8], itinerary: [Flight], max_steps: Int = default_max_
 // between rows. It never divides an amount or a city code, so it fails if the paper is too narrow
 // for one.
 export fn wrap_for_receipt(explained: Reading, width: Int) -> Text fails TooNarrow {
+  claim terminates
+  claim never panics
+
   spec line = explained.spaced_line.bytes
   claim if succeeds { receipt.breaks_only_at_spaces(line, result.bytes) }
   claim if succeeds and width >= 0 { not receipt.has_run_over(width, result.bytes, '\n') }

@@ -1,6 +1,6 @@
 // Limits the work, and so the memory, that one line may take.
 
-pub type Budget { steps_left: Int }
+pub type Budget { pub readonly steps_left: Int }
 pub data OutOfSteps {}
 
 pub fn Budget.new(max_steps: Int) -> Budget { Budget { steps_left: max_steps } }

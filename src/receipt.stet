@@ -85,6 +85,7 @@ pub fn wrap(text: Str, width: Int) -> Text {
     invariant 0 <= row_start <= word_start <= at and (width < 0 or at - row_start <= width)
     invariant is_run(text.bytes, word_start, at, ' ')
     invariant word_start == 0 or text.bytes[word_start - 1] == ' '
+    invariant is_utf8(wrapped) and breaks_only_at_spaces(text.bytes, wrapped)
     invariant row_start == 0 or wrapped[row_start - 1] == '\n'
 
     // The rows that are finished all fit.
@@ -96,6 +97,7 @@ pub fn wrap(text: Str, width: Int) -> Text {
     if at - row_start < width { continue }
 
     if word_start == row_start { fail TooNarrow { needed: longest_word_size(text) } }
+    proof break_keeps_utf8(wrapped, word_start - 1)
     wrapped[word_start - 1] = '\n'
     row_start = word_start
   }

@@ -48,6 +48,9 @@ pub fn matching_divisions(lattice: Lattice, total: Int, edit budget: Budget) -> 
   var trail = List<Piece>()
 
   while found.size < 2 and attempts.pop() is some(attempt) {
+    decreases (max(budget.steps_left, 0), attempts.size)
+    invariant every each in attempts { each.goal.node < lattice.nodes.size and each.goal.sum >= 0 }
+
     // Each matching path has been found, or is still to be tried.
     invariant found.size <= 2 and found.size + untried(lattice, attempts) == matching
     invariant every each in hopeless { lattice.paths(each.node, each.sum, 0) == 0 }

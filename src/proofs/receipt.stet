@@ -105,3 +105,11 @@ pub proof fn breaks_keep_the_pieces(text: [u8], wrapped: [u8], pieces: [Piece], 
     [],
   )
 }
+
+proof fn break_keeps_utf8(text: [u8], at: Int) {
+  require is_utf8(text), 0 <= at < text.size, text[at] < 128
+  claim is_utf8(text.with_item_at(at, '\n'))
+
+  prove is_utf8(text[..at]) and is_utf8(text[at + 1..])
+  prove text.with_item_at(at, '\n') == text[..at] + "\n" + text[at + 1..]
+}
