@@ -104,6 +104,22 @@ test "each kind of bad input has its own problem" {
   expect explain(line, flights, 1) fails :too_complex
 }
 
+test "running out of steps never turns an ambiguous line into a guess" {
+  line = "LONBANYCY1375.00BALONY1375.00USD1750.00END"
+  var was_settled = false
+  for max_steps in -1..40 {
+    _ = explain(line, itinerary("LON-NYC-LON"), max_steps) catch problem {
+      expect problem is :ambiguous(_) or (problem is :too_complex and not was_settled)
+      was_settled = problem is :ambiguous(_)
+      continue
+    }
+
+    panic("it guessed, with {max_steps} steps")
+  }
+
+  expect was_settled
+}
+
 test "amounts near the limit of 64 bits don't wrap around to the total" {
   most = "92233720368547758.07"
   expect summary("LON BA NYC {most} USD{most}END", "LON-NYC") == " {most} [0]"

@@ -9,3 +9,13 @@ pub fn Budget.spend_step(edit self) {
   if @steps_left <= 0 { fail OutOfSteps {} }
   @steps_left -= 1
 }
+
+// How many steps the current call has asked for, including one that was refused.
+pub spec fn steps_asked() -> Int { Budget.spend_step.calls.size }
+
+// Whether this is what the current call has left of its first budget.
+pub spec fn Budget.is_left_of(self, first: Budget) -> Bool {
+  @steps_left == first.steps_left - steps_asked() and steps_asked() <= max(first.steps_left, 0)
+}
+
+pub spec fn Budget.is_overdrawn(self) -> Bool { steps_asked() == max(@steps_left, 0) + 1 }

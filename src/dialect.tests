@@ -20,7 +20,8 @@ test "an amount has two decimals, no leading zero, and fits in 64 bits" {
   expect fares("Y2050.00") == ["Y 2050.00", "Y20 50.00", "Y205 0.00"]
   expect fares(each("Y 5", "Y 5.", "Y 5.0", "Y 5.0A", "Y .50", "Y 05.00", "Y -5.00")).is_empty()
   expect fares("Y 92233720368547758.07") == ["Y 92233720368547758.07"]
-  expect fares("Y 92233720368547758.08").is_empty()
+  expect fares(each("Y 92233720368547758.08", "Y 92233720368547759.00")).is_empty()
+  expect fares("Y 9223372036854775808.00").is_empty()
 }
 
 test "a fare's name begins with a letter, and has at most eight characters" {

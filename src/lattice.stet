@@ -3,7 +3,7 @@
 
 part proofs/lattice
 
-import ./budget { Budget }
+import ./budget { Budget, OutOfSteps }
 import ./dialect { Candidate, Piece }
 import ./route { Flight, Progress }
 import ./rules
@@ -72,6 +72,11 @@ type Waiting = Map<Int, Arrivals>
 // `body` is the line without its total.
 pub fn build(body: [u8], itinerary: [Flight], edit budget: Budget) -> Lattice {
   require not itinerary.is_empty()
+  claim if fails OutOfSteps(_) {
+    (old budget).is_overdrawn()
+  } else {
+    budget.is_left_of(old budget)
+  }
 
   // It holds each division once, and nothing else.
   claim if succeeds {
@@ -92,6 +97,7 @@ pub fn build(body: [u8], itinerary: [Flight], edit budget: Budget) -> Lattice {
   spec var places: [Place] = []
 
   for at in 0..body.size + 1 {
+    invariant budget.is_left_of(old budget)
     invariant is_built_before(at, places, nodes, last_links, waiting, body, itinerary)
 
     arrivals = waiting.swap_remove(at) else continue
@@ -99,6 +105,7 @@ pub fn build(body: [u8], itinerary: [Flight], edit budget: Budget) -> Lattice {
     candidates = dialect.candidates(body[at..])
 
     for progress, links in arrivals {
+      invariant budget.is_left_of(old budget)
       invariant is_being_built(
         at, arrivals, _rest, places, nodes, last_links, waiting, body, itinerary,
       )
@@ -139,11 +146,18 @@ fn link_onward(
   proved require are_all_from_before(waiting, from)
   spec here = Place { at, progress }
   claim are_all_from_before(waiting, from + 1)
+  claim if fails OutOfSteps(_) {
+    (old budget).is_overdrawn()
+  } else {
+    budget.is_left_of(old budget)
+  }
+
   claim if succeeds {
     has_gained(waiting, old waiting, from, here, candidates, body, itinerary)
   }
 
   for done, candidate in candidates {
+    invariant budget.is_left_of(old budget)
     invariant are_all_from_before(waiting, from + 1)
     invariant has_gained(waiting, old waiting, from, here, candidates[..done], body, itinerary)
 

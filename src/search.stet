@@ -2,7 +2,7 @@
 
 part proofs/search
 
-import ./budget { Budget }
+import ./budget { Budget, OutOfSteps }
 import ./dialect { Piece }
 import ./lattice { Lattice, Link }
 import ./sums
@@ -20,6 +20,12 @@ data Attempt { goal: Goal, links_tried: Size = 0, found_before: Size }
 // the stack of a C thread may be small.
 pub fn matching_divisions(lattice: Lattice, total: Int, edit budget: Budget) -> List<List<Piece>> {
   require total >= 0
+  claim if fails OutOfSteps(_) {
+    (old budget).is_overdrawn()
+  } else {
+    budget.is_left_of(old budget)
+  }
+
   claim if succeeds {
     every pieces in result { dialect.sum_of(pieces) == total }
   }
@@ -49,6 +55,7 @@ pub fn matching_divisions(lattice: Lattice, total: Int, edit budget: Budget) -> 
 
   while found.size < 2 and attempts.pop() is some(attempt) {
     decreases (max(budget.steps_left, 0), attempts.size)
+    invariant budget.is_left_of(old budget)
     invariant every each in attempts { each.goal.node < lattice.nodes.size and each.goal.sum >= 0 }
 
     // Each matching path has been found, or is still to be tried.

@@ -155,6 +155,16 @@ test "a receipt keeps every character, divides no part, and has only one reading
   }
 }
 
+// The claims say that it only gives up after all its steps, but not that it uses them well.
+test "a sound ticket takes a few steps for each byte" (seed: Int) {
+  var rng = random.new(seed)
+  ticket = make_ticket(edit rng)
+  line = "{ticket.cramped(edit rng)}USD{decimal(ticket.cents)}END"
+  _ = explain(line, ticket.itinerary(), 4 * line.size) catch problem {
+    expect problem is :ambiguous(_)
+  }
+}
+
 test "any bytes in a line are refused or read, and never panic" (seed: Int, noise: List<u8>) {
   var rng = random.new(seed)
   ticket = make_ticket(edit rng)
