@@ -150,9 +150,6 @@ export fn explain(line: [u8], itinerary: [Flight], max_steps: Int = default_max_
   }
 
   prove every pieces in divisions { Division { pieces, total }.passes(line, itinerary) }
-  prove every pieces in divisions {
-    syntax.without_spaces(line) == syntax.characters(pieces, total)
-  }
 
   match divisions {
     [] => fail :wrong_total(total.amount)

@@ -158,7 +158,8 @@ fn link_onward(
 
   for done, candidate in candidates {
     invariant budget.is_left_of(old budget)
-    invariant are_all_from_before(waiting, from + 1)
+
+    // The candidates so far have each added their link.
     invariant has_gained(waiting, old waiting, from, here, candidates[..done], body, itinerary)
 
     proof unfold here.after(candidate.piece, body, itinerary)

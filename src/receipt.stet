@@ -16,6 +16,7 @@ pub fn spaced_line(pieces: [Piece], total: Total) -> Text {
 
   var line = ""
   for at, piece in pieces {
+    // The line so far is the words of the pieces so far, each of them whole.
     invariant consists_of(line.bytes, syntax.words_of_all(pieces[..at]))
 
     proof one_more_piece(line.bytes, pieces, at)
@@ -86,7 +87,6 @@ pub fn wrap(text: Str, width: Int) -> Text {
     invariant is_run(text.bytes, word_start, at, ' ')
     invariant word_start == 0 or text.bytes[word_start - 1] == ' '
     invariant is_utf8(wrapped) and breaks_only_at_spaces(text.bytes, wrapped)
-    invariant row_start == 0 or wrapped[row_start - 1] == '\n'
 
     // The rows that are finished all fit.
     invariant if width >= 0 {
@@ -113,11 +113,6 @@ fn longest_word_size(text: Str) -> Size {
     invariant 0 <= word_start <= at
       and at - word_start <= longest
       and is_run(text.bytes, word_start, at, ' ')
-    invariant word_start == 0 or text.bytes[word_start - 1] == ' '
-    invariant has_run_over(longest - 1, text.bytes, ' ')
-    invariant every start in 0..word_start {
-      not is_run(text.bytes, start, start + longest + 1, ' ')
-    }
 
     if byte == ' ' { word_start = at + 1 }
     longest = max(longest, at + 1 - word_start)

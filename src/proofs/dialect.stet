@@ -55,7 +55,6 @@ proof fn total_reads_forward(line: [u8], body: [u8], total: Total) {
   claim line.starts_with(body) and is_total(line[body.size..], total)
 
   if before_word(line, "END") is some(a) and before_word(a, amount_word(total.amount)) is some(b) {
-    word_reads_both_ways(line, a.size, line.size, "END")
     word_reads_both_ways(line, b.size, a.size, amount_word(total.amount))
     word_reads_both_ways(line, body.size, b.size, total.currency)
   }
@@ -81,15 +80,12 @@ proof fn line_is_body_and_total(line: [u8], pieces: [Piece], total: Total) {
   syntax.words_join(syntax.after_spaces(line), words, syntax.words_of_total(total))
   if before_total(line, total) is some(body) and syntax.spells(body, pieces) {
     total_reads_forward(line, body, total)
-    prove line == body + line[body.size..]
     syntax.more_text(body, line[body.size..], words, [])
-    prove syntax.after_spaces(line[body.size..]) == line[body.size..]
   }
 
   if syntax.spells_with_total(line, pieces, total)
       and syntax.after_words(syntax.after_spaces(line), words) is some(rest) {
     spec cut = line.size - rest.size
-    prove rest == line[cut..] and line == line[..cut] + rest
     total_reads_backward(line, cut, total)
     syntax.less_text(line[..cut], rest, words, rest)
   }

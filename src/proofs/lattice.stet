@@ -224,12 +224,7 @@ proof fn place_follows_text_and_route(pieces: [Piece], body: [u8], itinerary: [F
   if pieces.last() is some(last) {
     spec before = pieces[..pieces.size - 1]
     place_follows_text_and_route(before, body, itinerary)
-    prove pieces == before + [last]
-    prove syntax.words_of_all(pieces) == syntax.words_of_all(before) + syntax.words_of(last)
     syntax.words_join(syntax.after_spaces(body), syntax.words_of_all(before), syntax.words_of(last))
-    if place_after(before, body, itinerary) is some(place) {
-      unfold place.after(last, body, itinerary)
-    }
   }
 }
 
@@ -348,8 +343,6 @@ proof fn one_way_to_each_place(
     }
 
     ways_by_one_link(lattice, node, before, only, 0)
-    prove pieces == before + [last]
-    prove target(only, places, body, itinerary) == place_after(pieces, body, itinerary)
   } else {
     ways_with_no_pieces(lattice, node, 0)
   }

@@ -32,13 +32,8 @@ proof fn one_more_piece(line: [u8], pieces: [Piece], at: Int) {
   claim consists_of(line + " " + spelled(pieces[at]), syntax.words_of_all(pieces[..at + 1]))
 
   spec before = syntax.words_of_all(pieces[..at])
-  spec words = syntax.words_of(pieces[at])
-  prove pieces[..at + 1] == pieces[..at] + [pieces[at]]
-  prove syntax.words_of_all(pieces[..at + 1]) == before + words
   spelled_has_its_words(pieces[at])
-  syntax.texts_join(line, before, spelled(pieces[at]), words)
   syntax.texts_join(line, before, " ", [])
-  syntax.texts_join(line + " ", before, spelled(pieces[at]), words)
 }
 
 proof fn total_ends_the_line(line: [u8], words: [List<u8>], total: Total) {
@@ -50,7 +45,6 @@ proof fn total_ends_the_line(line: [u8], words: [List<u8>], total: Total) {
     words + syntax.words_of_total(total),
   )
 
-  syntax.one_more_word(line, words, total.currency)
   syntax.one_more_word(line + " " + total.currency, words + [total.currency[..]], amount)
   syntax.one_more_word(
     line + " " + total.currency + amount,
@@ -62,8 +56,6 @@ proof fn total_ends_the_line(line: [u8], words: [List<u8>], total: Total) {
 proof fn breaks_are_skipped(text: [u8], wrapped: [u8]) {
   require breaks_only_at_spaces(text, wrapped)
   claim breaks_only_at_spaces(syntax.after_spaces(text), syntax.after_spaces(wrapped))
-
-  prove text.skip(0, syntax.spaces) == wrapped.skip(0, syntax.spaces)
 }
 
 proof fn breaks_keep_the_words(text: [u8], wrapped: [u8], words: [List<u8>], rest: [u8]) {
@@ -85,11 +77,7 @@ proof fn words_have_no_spaces(pieces: [Piece]) {
   require syntax.are_valid(pieces)
   claim every word in syntax.words_of_all(pieces) { syntax.has_no_spaces(word) }
 
-  if pieces.last() is some(last) {
-    words_have_no_spaces(pieces[..pieces.size - 1])
-    prove pieces == pieces[..pieces.size - 1] + [last]
-    prove every word in syntax.words_of(last) { syntax.has_no_spaces(word) }
-  }
+  if pieces.last() is some(last) { words_have_no_spaces(pieces[..pieces.size - 1]) }
 }
 
 pub proof fn breaks_keep_the_pieces(text: [u8], wrapped: [u8], pieces: [Piece], total: Total) {
@@ -97,7 +85,6 @@ pub proof fn breaks_keep_the_pieces(text: [u8], wrapped: [u8], pieces: [Piece], 
   claim syntax.spells_with_total(wrapped, pieces, total)
 
   words_have_no_spaces(pieces)
-  breaks_are_skipped(text, wrapped)
   breaks_keep_the_words(
     syntax.after_spaces(text),
     syntax.after_spaces(wrapped),
@@ -109,7 +96,4 @@ pub proof fn breaks_keep_the_pieces(text: [u8], wrapped: [u8], pieces: [Piece], 
 proof fn break_keeps_utf8(text: [u8], at: Int) {
   require is_utf8(text), 0 <= at < text.size, text[at] < 128
   claim is_utf8(text.with_item_at(at, '\n'))
-
-  prove is_utf8(text[..at]) and is_utf8(text[at + 1..])
-  prove text.with_item_at(at, '\n') == text[..at] + "\n" + text[at + 1..]
 }

@@ -34,10 +34,6 @@ pub proof fn step_keeps_the_rules(
   claim (progress.after(piece, itinerary) is not none)
     == rules.may_come_next(before, piece, itinerary)
   claim if progress.after(piece, itinerary) is some(next) { next.sums_up(before + [piece]) }
-
-  prove (before + [piece])[..before.size] == before
-
-  cases piece
 }
 
 pub proof fn steps_keep_the_rules(pieces: [Piece], itinerary: [Flight]) {
@@ -47,7 +43,6 @@ pub proof fn steps_keep_the_rules(pieces: [Piece], itinerary: [Flight]) {
   if pieces.last() is some(last) {
     spec before = pieces[..pieces.size - 1]
     steps_keep_the_rules(before, itinerary)
-    prove pieces == before + [last]
     if progress_after(before, itinerary) is some(progress) {
       step_keeps_the_rules(progress, before, last, itinerary)
     }

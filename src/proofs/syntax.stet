@@ -4,10 +4,7 @@ pub proof fn words_join(text: [u8], first: [List<u8>], second: [List<u8>]) {
   claim after_words(text, first + second)
     == if after_words(text, first) is some(rest) { after_words(rest, second) } else { none }
 
-  if second.size > 0 {
-    words_join(text, first, second[..second.size - 1])
-    prove (first + second)[..first.size + second.size - 1] == first + second[..second.size - 1]
-  }
+  if second.size > 0 { words_join(text, first, second[..second.size - 1]) }
 }
 
 proof fn spaces_join(text: [u8], more: [u8]) {
@@ -35,12 +32,10 @@ pub proof fn less_text(text: [u8], more: [u8], words: [List<u8>], rest: [u8]) {
   require after_words(after_spaces(text + more), words) == rest, rest.size >= more.size
   claim after_words(after_spaces(text), words) == rest[..rest.size - more.size]
 
-  spaces_join(text, more)
   if words.last() is some(last)
       and after_words(after_spaces(text + more), words[..words.size - 1]) is some(before) {
     less_text(text, more, words[..words.size - 1], before)
     spec kept = before[..before.size - more.size]
-    prove before == kept + more
     prove before[last.size..] == kept[last.size..] + more
     spaces_join(kept[last.size..], more)
   }
@@ -66,7 +61,6 @@ pub proof fn one_more_word(text: [u8], words: [List<u8>], word: [u8]) {
 
   texts_join(text, words, word, [word])
   texts_join(text, words, " ", [])
-  texts_join(text + " ", words, word, [word])
 }
 
 pub spec fn characters(pieces: [Piece], total: Total) -> [u8] {
@@ -96,8 +90,6 @@ proof fn only_spaces_are_dropped(text: [u8], words: [List<u8>], rest: [u8]) {
     only_spaces_are_dropped(text, words[..words.size - 1], before)
     prove words == words[..words.size - 1] + [last] and before == last + before[last.size..]
     skipping_drops_spaces(before[last.size..])
-  } else {
-    skipping_drops_spaces(text)
   }
 }
 
