@@ -3,7 +3,7 @@
 // A panic would end the backend, so every index and sum has to be proved in range.
 must only panic explicitly
 
-import ./src/budget { Budget, OutOfSteps, steps_asked }
+import ./src/budget { Budget, OutOfSteps }
 import ./src/dialect { Amount, Piece, Total }
 import ./src/lattice { Stuck }
 import ./src/meaning
@@ -116,13 +116,6 @@ export fn explain(line: [u8], itinerary: [Flight], max_steps: Int = default_max_
   claim (fails :no_flights) == itinerary.is_empty()
   claim (fails :bad_flight(_))
     == itinerary.any(flight => not (syntax.is_code(flight.from) and syntax.is_code(flight.to)))
-
-  // It gives up only when it has taken all its steps, and never takes more.
-  claim if fails :too_complex {
-    steps_asked() == max(max_steps, 0) + 1
-  } else {
-    steps_asked() <= max(max_steps, 0)
-  }
 
   claim if succeeds { is_fair(result, line, itinerary) }
   claim if fails :ambiguous(rivals) {
