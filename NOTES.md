@@ -18,10 +18,11 @@ owner's eye.
 
 ## Rules that must always hold
 1. The amounts that I'm shown add up to the stated total, to the cent.
-2. The cities that I'm shown are my itinerary's, in its order.
-3. Each of my flights is paid for by exactly one fare.
+2. The cities that I'm shown are my itinerary's, in its order, with a gap just where it has one.
+3. Each of my flights is paid for by exactly one fare, which is the one that the line gives for it. No
+   fare ends at a connection.
 4. I'm never shown a guess: a line with two readings is reported as ambiguous, and a line with one is
-   explained.
+   explained, unless the caller's limit on steps is reached first.
 5. My receipt never divides an amount or a city code, loses nothing, and fits the paper.
 6. No line or itinerary, however garbled, crashes or hangs the booking backend.
 

@@ -87,8 +87,8 @@ A line is the first city, then any of the pieces below, and then the total.
 - A fare's name is a capital and up to seven more capitals or digits, but not `Q` alone.
 - An amount has two decimals, no sign and no leading zero (`0.50` is fine), and its hundredths fit in
   an `int64_t`.
-- Spaces and line breaks are optional, and may go anywhere but inside a code, a name, an amount, `X/`,
-  `//`, `/-` or `END`.
+- Spaces, tabs, form feeds and line breaks are optional, and may go anywhere but inside a code, a name,
+  an amount, `X/`, `//`, `/-` or `END`.
 
 So `Y26450.00` may be 450.00 under the name Y26, or 6450.00 under Y2, and `Q25.00` may be a surcharge
 or a fare of 5.00 named Q2. The total decides. It can't when two such choices cancel out, as in
@@ -96,19 +96,42 @@ or a fare of 5.00 named Q2. The total decides. It can't when two such choices ca
 spaces that a receipt has is never ambiguous.
 
 ## What's proved
-- The fares and surcharges of any reading that's returned add up exactly to the total. Reading each
-  number from its digits is only tested.
-- Its flights are the itinerary's, in order, and each is in exactly one fare. This rests on the route's
-  rules, which the reading is checked against on every call.
-- Among the divisions that were found, the search returns none, one or two according to whether none,
-  one or more add up to the total, unless it runs out of steps. Finding all the divisions is only
-  tested, and so is reporting two as `ambiguous`.
-- Wrapping only turns spaces of the spaced line into line feeds, and no row is wider than the paper. It
-  refuses only if a word is wider than that. That the spaced line keeps every character, and has no
-  space inside an amount or a code, is only tested.
-- No index or arithmetic goes out of range. Three explicit panics remain, which only a bug could reach.
+These hold for every line and itinerary. A division *passes* if the line spells its pieces and its
+total, the pieces follow the itinerary and the table above, and their amounts add up to that total.
 
-The rest is only tested, including which fare covers which flight, the gaps, the limit on steps and
-the C caller. Generated lines, sound and damaged, are compared with a slow reader in tests/model.tests
-that lists every division. test/hosts.sh runs the C programs under sanitizers, on lines of up to
-100,000 flights.
+- **A reading is never a guess.** One is returned only if exactly one division passes.
+- **A line with one reading is explained, and a line with more is reported as `ambiguous`,** unless the
+  itinerary is bad or the steps run out. The two readings that come with `ambiguous` are of different
+  divisions, which both pass.
+- **A reading says what its line does.** That covers which flights each fare and surcharge is for, the
+  amounts and fare names, each journey's ends and whether it's a side trip, the carriers, connections
+  and gaps, the currency and the total.
+- **A reading is fair.** Its amounts add up to its total, its flights are the itinerary's in order, each
+  is in exactly one fare, no fare ends at a connection, and it shows a gap just where the itinerary has
+  one.
+- **A receipt divides no amount, code or fare name.** It has all the line's characters in order, and
+  differs only in its spaces and line breaks. No row is wider than the paper. Paper is refused only if
+  something between two spaces of the spaced line is wider, and the refusal gives the narrowest width
+  that would do. The first two sentences are about a reading as `explain` returned it, and the last two
+  about widths that aren't negative.
+- **`explain` and `wrap_for_receipt` always end, and never panic,** so long as memory lasts.
+- **`explain` takes at most `max_steps` steps,** and reports `too_complex` only when it needs one more.
+  It reports `no_flights` just for an empty itinerary, and `bad_flight` just for one with a bad code.
+
+The claims are in fareline.stet and proved.stet. They state the dialect apart from the code, in three
+files: src/syntax.stet for how pieces are written, src/rules.stet for their order, and src/meaning.stet
+for what a reading says about them. The proofs can't show that those match this page, or the backend.
+The longer proofs are in src/proofs/.
+
+## What's only tested
+- That an ordinary ticket needs few steps, and that a step takes little time and memory.
+- Which of `no_total`, `unreadable` and `wrong_total` a line with no reading gets, the offset, total or
+  index that comes with a problem, and its message.
+- Where a receipt has its spaces, that its rows are as full as they can be, and that it reads back with
+  no ambiguity.
+- That the two readings of an ambiguous line look different.
+- The C interface and the small caller. test/hosts.sh runs them under sanitizers, on two threads with
+  small stacks, and on lines of up to 100,000 flights.
+
+As a check on the claims' dialect, generated lines, sound and damaged, are compared with a slow reader
+in tests/model.tests, which lists every division and gives every field of each reading.

@@ -47,7 +47,7 @@ export fn Problem.message(self) -> Text {
   }
 }
 
-// One way to read a whole line.
+// One way to read a whole line. Only the claims use it.
 data Division { pieces: List<Piece>, total: Total }
 
 spec fn Division.is_spelled_by(self, text: [u8]) -> Bool {

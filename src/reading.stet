@@ -105,10 +105,14 @@ pub fn assemble(pieces: [Piece], total: Total, itinerary: [Flight]) -> Reading {
 
   for at, piece in pieces {
     invariant progress.sums_up(pieces[..at]) and reading.currency == total.currency
+
+    // Each piece so far has its entry, and the flights that await a fare are as the rules say.
     invariant meaning.lists(reading, pieces[..at], itinerary)
     invariant unpaid == rules.awaiting_fare(pieces[..at], rules.trip(pieces[..at]))
     invariant interrupted
       == if progress.fork is none { [] } else { rules.awaiting_fare(pieces[..at], 0) }
+
+    // A journey may end only at a stop, and the city changes between flights only by a gap.
     invariant reading.ends_no_fare_at_a_connection() and reading.shows_each_gap(itinerary)
     invariant if progress.journey is :may_end { reading.is_stop(unpaid.last()) }
     invariant if progress.fork?.journey is some(:may_end) { reading.is_stop(interrupted.last()) }
@@ -116,6 +120,8 @@ pub fn assemble(pieces: [Piece], total: Total, itinerary: [Flight]) -> Reading {
       or reading.legs.last()?.to == city
       or (itinerary.get(progress.flown)?.from == city
         and (progress.flown == 0 or reading.gaps.last()?.next_flight == progress.flown))
+
+    // Each amount so far has been charged, and each flight is in one fare or awaits one.
     invariant reading.charged() == dialect.sum_of(pieces[..at]) and reading.total == total.amount
     invariant progress.flown <= itinerary.size and reading.follows(itinerary[..progress.flown])
     invariant progress.city is none or progress.city == city

@@ -73,6 +73,8 @@ pub fn matching_divisions(lattice: Lattice, total: Int, edit budget: Budget) -> 
 
     invariant attempts.is_empty() or trail.size == attempts.size - 1
     invariant every i, each in attempts { each.goal.sum + dialect.sum_of(trail[..i]) == total }
+
+    // No path is found twice.
     invariant every pieces: List<Piece> {
       found.count_of(pieces) + untried_ways(lattice, attempts, trail, pieces)
         <= lattice.times_held(pieces)

@@ -211,6 +211,7 @@ spec fn place_after(pieces: [Piece], body: [u8], itinerary: [Flight]) -> Place? 
   (try place_after(pieces[..pieces.size - 1], body, itinerary)).after(last, body, itinerary)
 }
 
+// Taking the pieces one at a time is the same as reading all their words, and following the route.
 proof fn place_follows_text_and_route(pieces: [Piece], body: [u8], itinerary: [Flight]) {
   claim place_after(pieces, body, itinerary)
     == if syntax.are_valid(pieces)
