@@ -124,7 +124,8 @@ for what a reading says about them. The proofs can't show that those match this 
 The longer proofs are in src/proofs/.
 
 ## What's only tested
-- That an ordinary ticket needs few steps, and that a step takes little time and memory.
+- That an ordinary ticket needs few steps, and that very long and hostile lines finish. The time and
+  memory that a step takes have only been measured by hand.
 - Which of `no_total`, `unreadable` and `wrong_total` a line with no reading gets, the offset, total or
   index that comes with a problem, and its message.
 - Where a receipt has its spaces, that its rows are as full as they can be, and that it reads back with

@@ -104,6 +104,11 @@ test "each kind of bad input has its own problem" {
   expect explain(line, flights, 1) fails :too_complex
 }
 
+test Problem.message {
+  :no_flights  => "the itinerary has no flights"
+  :too_complex => "the line couldn't be settled within max_steps"
+}
+
 test "running out of steps never turns an ambiguous line into a guess" {
   line = "LONBANYCY1375.00BALONY1375.00USD1750.00END"
   var was_settled = false
