@@ -125,6 +125,18 @@ test "running out of steps never turns an ambiguous line into a guess" {
   expect was_settled
 }
 
+test "a long ticket in a currency with large amounts is explained" {
+  line = """
+    PARBACHIQ1906300.00J220892200.00QFBKKQ2319400.00Y29058800.00SQTYOQ1596400.00MLXAP21265900.00
+    QFJKTQ149000.00Y14228800.00BACHIM1418177900.00GALONQ791900.00M1429005900.00QFCHIY15398300.00
+    GALONKLE328735000.00QFSYDY2557500.00QFCHIY23731900.00SQBKKQ1114800.00Y1502900.00
+    BANYCMLXAP16249500.00IDR228682400.00END
+    """
+  found = explain(line, itinerary("PAR-CHI-BKK-TYO-JKT-CHI-LON-CHI-LON-SYD-CHI-BKK-NYC"))
+  expect found.journeys.map(journey => journey.fare_name).join(" ")
+    == "J2 Y MLXAP Y M14 M14 Y KLE3 Y Y Y MLXAP"
+}
+
 test "amounts near the limit of 64 bits don't wrap around to the total" {
   most = "92233720368547758.07"
   expect summary("LON BA NYC {most} USD{most}END", "LON-NYC") == " {most} [0]"
