@@ -165,6 +165,33 @@ test "a sound ticket takes a few steps for each byte" (seed: Int) {
   }
 }
 
+// Makes a ticket of up to 16 fares, which have from three digits, as in dollars, to nine.
+fn make_long_ticket(edit rng: Rng) -> Ticket {
+  dearest = rng.between(2, 9) * 10.pow(rng.between(2, 8))
+  var ticket = Ticket { parts: ["LAX"], here: "LAX" }
+  for _ in 0..rng.between(8, 16) {
+    ticket.fly(edit rng, pick(edit rng, cities), false)
+    cents = 100 * rng.between(1, dearest)
+    name = if rng.chance(0.2) { "Y{rng.between(1, 9)}" } else { "Y" }
+    ticket.parts.append([name, decimal(cents)])
+    ticket.cents += cents
+  }
+
+  ticket
+}
+
+// The sample is fixed, because matching a total is a subset-sum problem, and a rare ticket will
+// always be too hard.
+test "the default steps settle a thousand long tickets, whatever their currency" {
+  set_time_limit(120s)
+  var rng = random.new(1)
+  for _ in 0..1000 {
+    ticket = make_long_ticket(edit rng)
+    line = "{ticket.parts.join("")}IDR{decimal(ticket.cents)}END"
+    _ = explain(line, ticket.itinerary()) catch :ambiguous(_) { continue }
+  }
+}
+
 test "any bytes in a line are refused or read, and never panic" (seed: Int, noise: List<u8>) {
   var rng = random.new(seed)
   ticket = make_ticket(edit rng)
