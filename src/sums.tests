@@ -14,3 +14,14 @@ test "no sum within the total is left out" (sums: [u8; 3], amount: u8, total: u8
     expect all.plus(amount, total) is some(after) and after.allows(Int(sum) + amount)
   }
 }
+
+test "an estimate leaves out the widest stretch that has no sums" {
+  var all: Estimate? = none
+  for sum in each([0, 3, 900, 901], [901, 0, 900, 3], [900, 901, 3, 0]) {
+    all = widened(all, exactly(sum))
+  }
+
+  both = all else panic("it has sums")
+  expect both.allows(each(0, 3, 900, 901))
+  expect not both.allows(each(4, 450, 899))
+}

@@ -188,7 +188,7 @@ test "the default steps settle a thousand long tickets, whatever their currency"
   for _ in 0..1000 {
     ticket = make_long_ticket(edit rng)
     line = "{ticket.parts.join("")}IDR{decimal(ticket.cents)}END"
-    _ = explain(line, ticket.itinerary()) catch :ambiguous(_) { continue }
+    _ = explain(line, ticket.itinerary()) catch problem { expect problem is :ambiguous(_) }
   }
 }
 
