@@ -43,3 +43,11 @@ echo "the flight at index 0 has a code that isn't three capital letters" | check
 echo "the line doesn't end with a currency, a total and END" | check 1 32 "" LON-NYC
 echo "usage: explain WIDTH LINE FROM-TO..." | check 2 32 $line LONNYC
 echo "usage: explain WIDTH LINE FROM-TO..." | check 2 wide $line LON-NYC
+
+# A receipt that couldn't be written mustn't pass for one that was.
+status=0
+printed=$("$program" 32 $line LON-NYC 2>&1 >/dev/full) || status=$?
+if [ "$status" != 3 ] || [ "$printed" != "the output couldn't be written" ]; then
+  printf 'FAILED: on a full disk it exited with %s, and printed:\n%s\n' "$status" "$printed"
+  exit 1
+fi
