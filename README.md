@@ -26,6 +26,7 @@ HKT TG BKK M14 180.00) QF SYD
 //MEL QF LON Y26 1450.00
 USD1655.00 END
 ```
+It exits with 1 if the line or the width is refused, 2 for bad usage, and 3 if it can't write its output.
 
 ## Calling it
 ```c

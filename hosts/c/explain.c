@@ -6,7 +6,7 @@
 #include <string.h>
 #include "fareline.h"
 
-enum { EXPLAINED, REFUSED, BAD_USAGE };
+enum { EXPLAINED, REFUSED, BAD_USAGE, NOT_WRITTEN };
 
 static void print_amount(fareline_Decimal2 hundredths) {
   printf("%8" PRId64 ".%02" PRId64 "  ", hundredths / 100, hundredths % 100);
@@ -101,5 +101,10 @@ int main(int argc, char **argv) {
     memcpy(flights[i].from.data, flight, 3);
     memcpy(flights[i].to.data, flight + 4, 3);
   }
-  return explain(argv[2], (fareline_FlightSlice){flights, count}, width);
+  int status = explain(argv[2], (fareline_FlightSlice){flights, count}, width);
+  if (fflush(stdout) || ferror(stdout)) {
+    fprintf(stderr, "the output couldn't be written\n");
+    return NOT_WRITTEN;
+  }
+  return status;
 }
