@@ -54,11 +54,14 @@ spec fn Division.is_spelled_by(self, text: [u8]) -> Bool {
   syntax.spells_with_total(text, @pieces, @total)
 }
 
-// The line spells it, its cities follow the itinerary, and its amounts add up to its total.
+// The line spells it, and its cities follow the itinerary.
+spec fn Division.fits(self, line: [u8], itinerary: [Flight]) -> Bool {
+  @is_spelled_by(line) and rules.follow(@pieces, itinerary)
+}
+
+// It fits, and its amounts add up to its total.
 spec fn Division.passes(self, line: [u8], itinerary: [Flight]) -> Bool {
-  @is_spelled_by(line)
-    and rules.follow(@pieces, itinerary)
-    and dialect.sum_of(@pieces) == @total.amount.units
+  @fits(line, itinerary) and dialect.sum_of(@pieces) == @total.amount.units
 }
 
 spec fn Division.is_shown_by(self, found: Reading, itinerary: [Flight]) -> Bool {
@@ -66,6 +69,10 @@ spec fn Division.is_shown_by(self, found: Reading, itinerary: [Flight]) -> Bool 
     and found.currency == @total.currency
     and found.total == @total.amount
     and @is_spelled_by(found.spaced_line.bytes)
+}
+
+spec fn has_bad_code(flight: Flight) -> Bool {
+  not (syntax.is_code(flight.from) and syntax.is_code(flight.to))
 }
 
 // What a passenger relies on in any reading that's shown, whatever the dialect's rules are.
@@ -113,9 +120,29 @@ export fn explain(line: [u8], itinerary: [Flight], max_steps: Int = default_max_
     every division: Division { not division.passes(line, itinerary) }
   }
 
+  // A problem blames what's really at fault.
   claim (fails :no_flights) == itinerary.is_empty()
-  claim (fails :bad_flight(_))
-    == itinerary.any(flight => not (syntax.is_code(flight.from) and syntax.is_code(flight.to)))
+  claim (fails :bad_flight(_)) == itinerary.any(has_bad_code)
+  claim if fails :bad_flight(index) { itinerary.find_where(has_bad_code) == index }
+  claim if fails :no_total {
+    every cut in 0..=line.size { not syntax.has_total_at(line, cut) }
+  }
+
+  claim if fails :unreadable(at) {
+    at < line.size and every division: Division { not division.fits(line, itinerary) }
+  }
+
+  claim if fails :unreadable(at) {
+    any cut in 0..=line.size {
+      syntax.has_total_at(line, cut) and lattice.is_furthest(at, line[..cut], itinerary)
+    }
+  }
+
+  claim if fails :wrong_total(stated) {
+    any division: Division {
+      division.fits(line, itinerary) and division.total.amount == stated
+    }
+  }
 
   claim if succeeds { is_fair(result, line, itinerary) }
   claim if fails :ambiguous(rivals) {
@@ -128,6 +155,7 @@ export fn explain(line: [u8], itinerary: [Flight], max_steps: Int = default_max_
   }
 
   (body, total) = dialect.cut_total(line) else fail :no_total
+  prove syntax.has_total_at(line, body.size) and line[..body.size] == body
   var budget = Budget(max_steps)
   divisions = {
     search.matching_divisions(
@@ -163,8 +191,8 @@ export fn wrap_for_receipt(explained: Reading, width: Int) -> Text fails TooNarr
 
   spec line = explained.spaced_line.bytes
   claim if succeeds { receipt.breaks_only_at_spaces(line, result.bytes) }
-  claim if succeeds and width >= 0 { not receipt.has_run_over(width, result.bytes, '\n') }
-  claim if fails and width >= 0 { receipt.has_run_over(width, line, ' ') }
+  claim if succeeds { not receipt.has_run_over(max(width, 0), result.bytes, '\n') }
+  claim if fails { receipt.has_run_over(max(width, 0), line, ' ') }
   claim if fails TooNarrow(narrow) { receipt.is_longest_word_size(narrow.needed, line) }
 
   // The receipt still spells the reading's pieces, so no amount or code is divided or lost.

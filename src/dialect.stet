@@ -3,7 +3,7 @@
 
 part proofs/dialect
 
-import ./syntax { after_piece, after_word, amount_word }
+import ./syntax { after_piece, after_word, amount_word, is_total }
 
 // Three capital letters.
 pub type City = [u8; 3]
@@ -93,6 +93,20 @@ pub fn cut_total(line: [u8]) -> ([u8], Total)? {
     }
   } by {
     line_is_body_and_total(line, pieces, total)
+  }
+
+  claim if result is some((body, total)) {
+    body.size < line.size and is_total(line[body.size..], total)
+  } by {
+    if result is some((body, total)) { total_reads_forward(line, body, total) }
+  }
+
+  claim every start in 0..=line.size {
+    every total: Total {
+      if is_total(line[start..], total) { result is not none }
+    }
+  } by {
+    total_reads_backward(line, start, total)
   }
 
   before_end = (try line.trim_end().strip_suffix("END")).trim_end()

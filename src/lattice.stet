@@ -56,6 +56,21 @@ pub spec fn is_division(pieces: [Piece], body: [u8], itinerary: [Flight]) -> Boo
   syntax.spells(body, pieces) and rules.follow(pieces, itinerary)
 }
 
+// The offset after these pieces, if the body begins with them and the rules allow that.
+spec fn offset_after(pieces: [Piece], body: [u8], itinerary: [Flight]) -> Int? {
+  if not syntax.are_valid(pieces) or not rules.may_begin_line(pieces, itinerary) { return none }
+  rest = try syntax.after_words(syntax.after_spaces(body), syntax.words_of_all(pieces))
+  body.size - rest.size
+}
+
+// Whether the body can be read up to this offset, and no further.
+pub spec fn is_furthest(at: Int, body: [u8], itinerary: [Flight]) -> Bool {
+  opaque
+
+  (any pieces: List<Piece> { offset_after(pieces, body, itinerary) == at })
+    and every pieces: List<Piece> { (offset_after(pieces, body, itinerary) else 0) <= at }
+}
+
 spec fn one_if(condition: Bool) -> Int {
   if condition { 1 } else { 0 }
 }
@@ -85,8 +100,13 @@ pub fn build(body: [u8], itinerary: [Flight], edit budget: Budget) -> Lattice {
     }
   }
 
-  claim if fails Stuck(_) {
-    every pieces: List<Piece> { not is_division(pieces, body, itinerary) }
+  claim if fails Stuck(stuck) {
+    stuck.at <= body.size and every pieces: List<Piece> { not is_division(pieces, body, itinerary) }
+  }
+
+  claim if fails Stuck(stuck) { is_furthest(stuck.at, body, itinerary) }
+  claim if succeeds {
+    any pieces: List<Piece> { is_division(pieces, body, itinerary) }
   }
 
   var nodes = List<List<Link>>(), last_links = List<Link>(), furthest: Size = 0
@@ -95,10 +115,14 @@ pub fn build(body: [u8], itinerary: [Flight], edit budget: Budget) -> Lattice {
 
   // What each node stands for.
   spec var places: [Place] = []
+  proof start_is_reached(body, itinerary)
 
   for at in 0..body.size + 1 {
     invariant budget.is_left_of(old budget)
     invariant is_built_before(at, places, nodes, last_links, waiting, body, itinerary)
+    invariant are_all_reached(waiting, body, itinerary)
+    invariant every place in places { place.is_reached(body, itinerary) and place.at <= furthest }
+    invariant places.size == 0 or places.last()?.at == furthest
 
     arrivals = waiting.swap_remove(at) else continue
     furthest = at
@@ -109,6 +133,9 @@ pub fn build(body: [u8], itinerary: [Flight], edit budget: Budget) -> Lattice {
       invariant is_being_built(
         at, arrivals, _rest, places, nodes, last_links, waiting, body, itinerary,
       )
+      invariant are_all_reached(waiting, body, itinerary)
+      invariant every place in places { place.is_reached(body, itinerary) and place.at <= at }
+      invariant _rest.size() == arrivals.size or places.last()?.at == at
 
       if at == body.size and progress.is_complete(itinerary) { last_links.extend(links) }
       link_onward(edit waiting, nodes.size, at, progress, candidates, body, itinerary, edit budget)
@@ -124,6 +151,8 @@ pub fn build(body: [u8], itinerary: [Flight], edit budget: Budget) -> Lattice {
     division_has_a_last_link(places, nodes, last_links, pieces, body, itinerary)
   }
 
+  proof last_place_is_furthest(places, nodes, last_links, furthest, body, itinerary)
+  proof last_link_ends_a_division(places, nodes, last_links, body, itinerary)
   if last_links.is_empty() { fail Stuck { at: furthest } }
   nodes.push(last_links)
   lattice = Lattice { nodes }
@@ -145,7 +174,8 @@ fn link_onward(
   proved require at <= body.size and dialect.are_candidates(candidates, body[at..])
   proved require are_all_from_before(waiting, from)
   spec here = Place { at, progress }
-  claim are_all_from_before(waiting, from + 1)
+  proved require here.is_reached(body, itinerary) and are_all_reached(waiting, body, itinerary)
+  claim are_all_from_before(waiting, from + 1) and are_all_reached(waiting, body, itinerary)
   claim if fails OutOfSteps(_) {
     (old budget).is_overdrawn()
   } else {
@@ -157,12 +187,13 @@ fn link_onward(
   }
 
   for done, candidate in candidates {
-    invariant budget.is_left_of(old budget)
+    invariant budget.is_left_of(old budget) and are_all_reached(waiting, body, itinerary)
 
     // The candidates so far have each added their link.
     invariant has_gained(waiting, old waiting, from, here, candidates[..done], body, itinerary)
 
     proof unfold here.after(candidate.piece, body, itinerary)
+    proof next_is_reached(here, candidate.piece, body, itinerary)
     next = progress.after(candidate.piece, itinerary) else continue
     budget.spend_step()
     end = body.size - candidate.rest.size

@@ -76,22 +76,21 @@ spec fn is_run(text: [u8], start: Int, end: Int, separator: u8) -> Bool {
 
 // Turns spaces into line feeds, as late as it can, so that no row has more than `width` bytes.
 pub fn wrap(text: Str, width: Int) -> Text {
+  spec room = max(width, 0)
   claim if succeeds { breaks_only_at_spaces(text.bytes, result.bytes) }
-  claim if succeeds and width >= 0 { not has_run_over(width, result.bytes, '\n') }
-  claim if fails and width >= 0 { has_run_over(width, text.bytes, ' ') }
+  claim if succeeds { not has_run_over(room, result.bytes, '\n') }
+  claim if fails { has_run_over(room, text.bytes, ' ') }
   claim if fails TooNarrow(narrow) { is_longest_word_size(narrow.needed, text.bytes) }
 
   var wrapped = copy text.bytes, row_start = 0, word_start = 0
   for at, byte in text.bytes {
-    invariant 0 <= row_start <= word_start <= at and (width < 0 or at - row_start <= width)
+    invariant 0 <= row_start <= word_start <= at and at - row_start <= room
     invariant is_run(text.bytes, word_start, at, ' ')
     invariant word_start == 0 or text.bytes[word_start - 1] == ' '
     invariant is_utf8(wrapped) and breaks_only_at_spaces(text.bytes, wrapped)
 
     // The rows that are finished all fit.
-    invariant if width >= 0 {
-      every start in 0..row_start { not is_run(wrapped, start, start + width + 1, '\n') }
-    }
+    invariant every start in 0..row_start { not is_run(wrapped, start, start + room + 1, '\n') }
 
     if byte == ' ' { word_start = at + 1 }
     if at - row_start < width { continue }

@@ -96,6 +96,16 @@ pub spec fn words_of_total(total: Total) -> [List<u8>] {
   [total.currency[..], amount_word(total.amount), "END"]
 }
 
+pub spec fn is_total(text: [u8], total: Total) -> Bool {
+  is_code(total.currency)
+    and after_words(text, words_of_total(total)) is some(rest)
+    and rest.size == 0
+}
+
+pub spec fn has_total_at(line: [u8], cut: Int) -> Bool {
+  0 <= cut <= line.size and any total: Total { is_total(line[cut..], total) }
+}
+
 // Whether the text is those words, each whole and in order, and nothing else but spaces.
 pub spec fn consists_of(text: [u8], words: [List<u8>]) -> Bool {
   after_words(after_spaces(text), words) is some(rest) and rest.size == 0

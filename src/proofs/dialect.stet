@@ -31,12 +31,6 @@ spec fn before_total(line: [u8], total: Total) -> [u8]? {
   )
 }
 
-spec fn is_total(text: [u8], total: Total) -> Bool {
-  syntax.is_code(total.currency)
-    and syntax.after_words(text, syntax.words_of_total(total)) is some(rest)
-    and rest.size == 0
-}
-
 proof fn word_reads_both_ways(line: [u8], start: Int, next: Int, word: [u8]) {
   require 0 <= start <= next <= line.size, word.size > 0
   require not syntax.spaces.has(word[word.size - 1])

@@ -358,3 +358,93 @@ proof fn holds_each_division(lattice: Lattice, places: [Place], body: [u8], itin
     division_ends_at_the_end(pieces, body, itinerary)
   }
 }
+
+// Whether some pieces lead here from the line's start.
+spec fn Place.is_reached(self, body: [u8], itinerary: [Flight]) -> Bool {
+  opaque
+
+  any pieces: List<Piece> {
+    pieces.size <= @at and place_after(pieces, body, itinerary) == self
+  }
+}
+
+spec fn are_all_reached(waiting: Waiting, body: [u8], itinerary: [Flight]) -> Bool {
+  every at, arrivals in waiting {
+    arrivals.size > 0
+      and every progress, _ in arrivals { Place { at, progress }.is_reached(body, itinerary) }
+  }
+}
+
+proof fn pieces_reach(pieces: List<Piece>, place: Place, body: [u8], itinerary: [Flight]) {
+  require pieces.size <= place.at <= body.size, place_after(pieces, body, itinerary) == place
+  claim place.is_reached(body, itinerary)
+}
+
+proof fn start_is_reached(body: [u8], itinerary: [Flight]) {
+  claim start_of(body).is_reached(body, itinerary)
+
+  pieces_reach([], start_of(body), body, itinerary)
+}
+
+proof fn next_is_reached(here: Place, piece: Piece, body: [u8], itinerary: [Flight]) {
+  require here.is_reached(body, itinerary)
+  claim if here.after(piece, body, itinerary) is some(next) { next.is_reached(body, itinerary) }
+
+  if here.after(piece, body, itinerary) is some(next) {
+    prove every pieces: List<Piece> {
+      if pieces.size <= here.at and place_after(pieces, body, itinerary) == here {
+        next.is_reached(body, itinerary)
+      }
+    } by {
+      pieces_reach(pieces + [piece], next, body, itinerary)
+    }
+  }
+}
+
+proof fn last_place_is_furthest(
+  places: [Place],
+  nodes: [List<Link>],
+  last_links: [Link],
+  at: Int,
+  body: [u8],
+  itinerary: [Flight],
+) {
+  require is_finished(places, nodes, last_links, body, itinerary), places.size <= 1 << 48
+  require places.last()?.at == at
+  require every place in places { place.is_reached(body, itinerary) and place.at <= at }
+  claim is_furthest(at, body, itinerary)
+
+  prove places[places.size - 1].is_reached(body, itinerary)
+  prove every pieces: List<Piece> {
+    offset_after(pieces, body, itinerary) == place_after(pieces, body, itinerary)?.at
+      and (offset_after(pieces, body, itinerary) else 0) <= at
+  } by {
+    place_follows_text_and_route(pieces, body, itinerary)
+    route.steps_keep_the_rules(pieces, itinerary)
+    each_place_has_a_node(places, nodes, last_links, pieces, body, itinerary)
+  }
+}
+
+proof fn last_link_ends_a_division(
+  places: [Place],
+  nodes: [List<Link>],
+  last_links: [Link],
+  body: [u8],
+  itinerary: [Flight],
+) {
+  require is_finished(places, nodes, last_links, body, itinerary)
+  require every place in places { place.is_reached(body, itinerary) }
+  claim last_links.size == 0 or any pieces: List<Piece> { is_division(pieces, body, itinerary) }
+
+  if last_links.first() is some(link) {
+    prove last_links.count_of(link) > 0
+    if target(link, places, body, itinerary) is some(end) {
+      next_is_reached(places[link.from], link.piece, body, itinerary)
+      prove every pieces: List<Piece> {
+        if place_after(pieces, body, itinerary) == end { is_division(pieces, body, itinerary) }
+      } by {
+        division_ends_at_the_end(pieces, body, itinerary)
+      }
+    }
+  }
+}
