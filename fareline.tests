@@ -154,3 +154,10 @@ test "a receipt is the line, spaced and wrapped, and reads back the same" {
   expect explain(wrapped, flights) == found
   expect wrap_for_receipt(found, 8) fails TooNarrow { needed: 9 }
 }
+
+test "the largest amount fits on paper that's 23 wide" {
+  most = "92233720368547758.07"
+  found = explain("LON(BANYCBALONABCDEFGH{most})USD{most}END", itinerary("LON-NYC-LON"))
+  expect wrap_for_receipt(found, 23) == "LON (BA NYC BA LON\nABCDEFGH\n{most})\nUSD{most}\nEND"
+  expect wrap_for_receipt(found, 22) fails TooNarrow { needed: 23 }
+}

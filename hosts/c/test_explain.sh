@@ -44,6 +44,13 @@ echo "the line doesn't end with a currency, a total and END" | check 1 32 "" LON
 echo "usage: explain WIDTH LINE FROM-TO..." | check 2 32 $line LONNYC
 echo "usage: explain WIDTH LINE FROM-TO..." | check 2 wide $line LON-NYC
 
+status=0
+printed=$("$program" 8 $line LON-NYC 2>&1 >/dev/null) || status=$?
+if [ "$status" != 1 ] || [ "$printed" != "the receipt needs a width of 9" ]; then
+  printf 'FAILED: on narrow paper it exited with %s, and printed:\n%s\n' "$status" "$printed"
+  exit 1
+fi
+
 # A receipt that couldn't be written mustn't pass for one that was.
 status=0
 printed=$("$program" 32 $line LON-NYC 2>&1 >/dev/full) || status=$?

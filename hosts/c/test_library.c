@@ -81,11 +81,33 @@ static void test_hostile_line(void) {
   free(line);
 }
 
+// The limit rises until the call has enough, so memory runs out at many places in it.
+static void test_running_out_of_memory(void) {
+  const char line[] = "LONBANYCY1375.00BALONY1375.00USD1750.00END";
+  const fareline_Bytes bytes = {(const uint8_t *)line, sizeof line - 1};
+  const fareline_Flight flights[] = {{.from = lon, .to = nyc}, {.from = nyc, .to = lon}};
+  const fareline_FlightSlice itinerary = {flights, 2};
+  for (volatile size_t limit = 1; limit < 1 << 20; limit += 64) {
+    fareline_Heap heap = {.limit = limit};
+    fareline_ReadingOrProblem result;
+    fareline_TryStatus status =
+        fareline_TRY(&heap, result = fareline_explain(bytes, itinerary, fareline_default_max_steps));
+    if (status == fareline_OUT_OF_MEMORY) continue;
+
+    EXPECT(status == fareline_RETURNED && limit > 1);
+    EXPECT(result.kind == fareline_ReadingOrProblem_failed && result.failed.kind == fareline_Problem_ambiguous);
+    EXPECT(fareline_TRY(&heap, fareline_drop_Problem(&result.failed)) == fareline_RETURNED);
+    return;
+  }
+  EXPECT(!"a megabyte is enough");
+}
+
 static void *run_tests(void *unused) {
   test_raw_bytes();
   test_long_ticket();
   test_long_runs();
   test_hostile_line();
+  test_running_out_of_memory();
   return unused;
 }
 
