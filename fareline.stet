@@ -155,7 +155,6 @@ export fn explain(line: [u8], itinerary: [Flight], max_steps: Int = default_max_
   }
 
   (body, total) = dialect.cut_total(line) else fail :no_total
-  prove syntax.has_total_at(line, body.size) and line[..body.size] == body
   var budget = Budget(max_steps)
   divisions = {
     search.matching_divisions(

@@ -125,6 +125,7 @@ pub fn build(body: [u8], itinerary: [Flight], edit budget: Budget) -> Lattice {
     invariant places.size == 0 or places.last()?.at == furthest
 
     arrivals = waiting.swap_remove(at) else continue
+    prove every progress, _ in arrivals { Place { at, progress }.is_reached(body, itinerary) }
     furthest = at
     candidates = dialect.candidates(body[at..])
 
@@ -138,6 +139,7 @@ pub fn build(body: [u8], itinerary: [Flight], edit budget: Budget) -> Lattice {
       invariant _rest.size() == arrivals.size or places.last()?.at == at
 
       if at == body.size and progress.is_complete(itinerary) { last_links.extend(links) }
+      prove Place { at, progress }.is_reached(body, itinerary)
       link_onward(edit waiting, nodes.size, at, progress, candidates, body, itinerary, edit budget)
       nodes.push(links)
       spec places = places + [Place { at, progress }]

@@ -369,6 +369,8 @@ spec fn Place.is_reached(self, body: [u8], itinerary: [Flight]) -> Bool {
 }
 
 spec fn are_all_reached(waiting: Waiting, body: [u8], itinerary: [Flight]) -> Bool {
+  opaque
+
   every at, arrivals in waiting {
     arrivals.size > 0
       and every progress, _ in arrivals { Place { at, progress }.is_reached(body, itinerary) }
@@ -414,7 +416,6 @@ proof fn last_place_is_furthest(
   require every place in places { place.is_reached(body, itinerary) and place.at <= at }
   claim is_furthest(at, body, itinerary)
 
-  prove places[places.size - 1].is_reached(body, itinerary)
   prove every pieces: List<Piece> {
     offset_after(pieces, body, itinerary) == place_after(pieces, body, itinerary)?.at
       and (offset_after(pieces, body, itinerary) else 0) <= at
@@ -437,8 +438,8 @@ proof fn last_link_ends_a_division(
   claim last_links.size == 0 or any pieces: List<Piece> { is_division(pieces, body, itinerary) }
 
   if last_links.first() is some(link) {
-    prove last_links.count_of(link) > 0
     if target(link, places, body, itinerary) is some(end) {
+      // The link is from a place that's reached, so the end is reached too.
       next_is_reached(places[link.from], link.piece, body, itinerary)
       prove every pieces: List<Piece> {
         if place_after(pieces, body, itinerary) == end { is_division(pieces, body, itinerary) }

@@ -36,7 +36,6 @@ pub proof fn less_text(text: [u8], more: [u8], words: [List<u8>], rest: [u8]) {
       and after_words(after_spaces(text + more), words[..words.size - 1]) is some(before) {
     less_text(text, more, words[..words.size - 1], before)
     spec kept = before[..before.size - more.size]
-    prove before[last.size..] == kept[last.size..] + more
     spaces_join(kept[last.size..], more)
   }
 }
