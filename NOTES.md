@@ -9,12 +9,19 @@ owner's eye.
   two decimals, whatever the currency. With no spaces at all, and names that end in digits, many
   longer tickets really are ambiguous: in a random trial, about 1 in 20 with two fares, and 1 in 4 with
   four. If the backend can keep the space after each fare's name, it should.
+- **Can the backend pass in the fare names?** Any name is accepted, so in a cramped line a name can hide
+  a mistake. With a wrong total, `LONBANYCY450.00USD50.00END` is explained as 50.00 under Y4. With an
+  itinerary that lacks the last flight, `LONBANYCAACHIY450.00USD450.00END` is explained as LON-NYC under
+  AACHIY. Both pass SPEC.md's rule. Checking the names would refuse both, and settle most ambiguous lines.
 - **Should carriers be checked?** SPEC.md only asks that the cities follow the itinerary, and a
   codeshare has two carriers. So the itinerary has none, and the line's are returned as they stand.
 - **Can a side trip have a side trip?** Not here: brackets don't nest.
+- **Can one overland stretch be written as two gaps?** Not here. So a side trip that comes back overland
+  is refused if the route goes on overland too, as in `BKK (TG HKT 1.00 /-BKK) //SIN`, or ends there.
 - **May the search give up?** Matching a total is a subset-sum problem, so a short line could hold up
   a booking for hours. SPEC.md gives no limit, so the caller passes one. A line that reaches it is
-  reported as too complex, even if one reading had been found.
+  reported as too complex, even if one reading had been found. In a random trial of sound tickets with
+  8 to 16 fares of up to nine digits, 13 in 200,000 reached the default, and all 13 were ambiguous.
 
 ## Rules that must always hold
 1. The amounts that I'm shown add up to the stated total, to the cent.
@@ -36,4 +43,5 @@ owner's eye.
 - A gap in the itinerary has to be written in the line, and a gap in the line has to end where the next
   flight leaves. So a line can't begin or end overland.
 - Codes are compared as they're spelled. The itinerary has to say LON where the line does, and not LHR.
+- A connection may be followed by a gap or a side trip, as in `BA X/NYC //BOS BA LON`.
 - An amount may be 0.00, and a flight may land where it took off.

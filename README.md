@@ -64,7 +64,7 @@ hundredths, and no text ends in a zero byte. Calls share no state, so any thread
 | `unreadable` | At the given offset, the line stops following the dialect or the itinerary. |
 | `wrong_total` | It follows the itinerary, but no reading adds up to the total. |
 | `ambiguous` | More than one reading passes. Two of them come with the problem. |
-| `too_complex` | `max_steps` ran out. On the worst line tried, the default of a million took about 0.2 s and 150 MB. |
+| `too_complex` | `max_steps` ran out. On the worst lines tried, the default of a million took up to 0.9 s and 150 MB. |
 
 `fareline_Problem_message` puts a problem into words. Running out of memory aborts the process,
 unless the call is inside `fareline_TRY` (see fareline_rt.h).
@@ -93,8 +93,8 @@ A line is the first city, then any of the pieces below, and then the total.
 
 So `Y26450.00` may be 450.00 under the name Y26, or 6450.00 under Y2, and `Q25.00` may be a surcharge
 or a fare of 5.00 named Q2. The total decides. It can't when two such choices cancel out, as in
-`LONBANYCY1375.00BALONY1375.00USD1750.00END`, and that gets likelier with each fare. A line with the
-spaces that a receipt has is never ambiguous.
+`LONBANYCY1375.00BALONY1375.00USD1750.00END`, and that gets likelier with each fare. The line on a
+receipt is never ambiguous.
 
 ## What's proved
 These hold for every line and itinerary. A division *passes* if the line spells its pieces and its
@@ -113,11 +113,16 @@ total, the pieces follow the itinerary and the table above, and their amounts ad
 - **A receipt divides no amount, code or fare name.** It has all the line's characters in order, and
   differs only in its spaces and line breaks. No row is wider than the paper. Paper is refused only if
   something between two spaces of the spaced line is wider, and the refusal gives the narrowest width
-  that would do. The first two sentences are about a reading as `explain` returned it, and the last two
-  about widths that aren't negative.
+  that would do. The first two sentences are about a reading as `explain` returned it. A negative width
+  counts as 0.
 - **`explain` and `wrap_for_receipt` always end, and never panic,** so long as memory lasts.
 - **`explain` takes at most `max_steps` steps,** and reports `too_complex` only when it needs one more.
-  It reports `no_flights` just for an empty itinerary, and `bad_flight` just for one with a bad code.
+  What counts as a step is up to the code, so this proves no limit on time or memory.
+- **A problem blames what's at fault.** `no_flights` is just for an empty itinerary, and `bad_flight`
+  just for one with a bad code, and names the first such flight. `no_total` is only for a line that ends
+  with no total. `unreadable` is only for one that has a total but no division that follows the
+  itinerary, and its offset is inside the line, as far as any run of pieces gets. `wrong_total` is only
+  for one that has such a division, and gives the stated total.
 
 The claims are in fareline.stet and proved.stet. They state the dialect apart from the code, in three
 files: src/syntax.stet for how pieces are written, src/rules.stet for their order, and src/meaning.stet
@@ -125,15 +130,15 @@ for what a reading says about them. The proofs can't show that those match this 
 The longer proofs are in src/proofs/.
 
 ## What's only tested
-- That an ordinary ticket needs few steps, and that very long and hostile lines finish. The time and
-  memory that a step takes have only been measured by hand.
-- Which of `no_total`, `unreadable` and `wrong_total` a line with no reading gets, the offset, total or
-  index that comes with a problem, and its message.
-- Where a receipt has its spaces, that its rows are as full as they can be, and that it reads back with
-  no ambiguity.
+- That a short ticket needs few steps, that the default settles a sample of tickets with up to 16 fares
+  of up to nine digits, and that very long and hostile lines finish. The time and memory that a step
+  takes have only been measured by hand.
+- A problem's message.
+- Where a receipt has its spaces, and so that paper 23 wide will always do. Also that its rows are as
+  full as they can be, and that it reads back with no ambiguity.
 - That the two readings of an ambiguous line look different.
 - The C interface and the small caller. test/hosts.sh runs them under sanitizers, on two threads with
-  small stacks, and on lines of up to 100,000 flights.
+  small stacks, short of memory, and on lines of up to 100,000 flights.
 
 As a check on the claims' dialect, generated lines, sound and damaged, are compared with a slow reader
 in tests/model.tests, which lists every division and gives every field of each reading.

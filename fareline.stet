@@ -14,7 +14,7 @@ import ./src/rules
 import ./src/search
 import ./src/syntax
 
-// A value for `max_steps`. A line that takes them all costs a fraction of a second.
+// A value for `max_steps`. A line that takes them all may cost about a second.
 export const default_max_steps = 1_000_000
 
 // Two readings that both pass. There may be more.
@@ -87,7 +87,8 @@ spec fn is_fair(found: Reading, line: [u8], itinerary: [Flight]) -> Bool {
 }
 
 // Returns the only reading of the line that follows the itinerary and adds up to the stated total.
-// The line may hold any bytes. `max_steps` limits the time and memory that the call takes.
+// The line may hold any bytes. `max_steps` limits the time and memory that the call takes, apart
+// from some time in proportion to the sizes of the line and the itinerary.
 export fn explain(line: [u8], itinerary: [Flight], max_steps: Int = default_max_steps) -> Reading
     fails Problem {
   claim terminates
