@@ -1,37 +1,21 @@
 # Notes
 
 ## Open questions
-SPEC.md calls the dialect made-up and doesn't define it, so README.md does. These choices need the
-owner's eye.
-
-- **Is this the dialect that the backend writes?** A fare's name comes before its amount, so
-  `Y26450.00` can be divided in several ways, and that is what the total settles. Every amount has
-  two decimals, whatever the currency. With no spaces at all, and names that end in digits, many
-  longer tickets really are ambiguous: in a random trial, about 1 in 20 with two fares, and 1 in 4 with
-  four. If the backend can keep the space after each fare's name, it should.
-- **Can the backend pass in the fare names?** Any name is accepted, so in a cramped line a name can hide
-  a mistake. With a wrong total, `LONBANYCY450.00USD50.00END` is explained as 50.00 under Y4. With an
-  itinerary that lacks the last flight, `LONBANYCAACHIY450.00USD450.00END` is explained as LON-NYC under
-  AACHIY. Both pass SPEC.md's rule. Checking the names would refuse both, and settle most ambiguous lines.
-- **Should carriers be checked?** SPEC.md only asks that the cities follow the itinerary, and a
-  codeshare has two carriers. So the itinerary has none, and the line's are returned as they stand.
-- **Can a side trip have a side trip?** Not here: brackets don't nest.
-- **Can one overland stretch be written as two gaps?** Not here. So a side trip that comes back overland
-  is refused if the route goes on overland too, as in `BKK (TG HKT 1.00 /-BKK) //SIN`, or ends there.
-- **May the search give up?** Matching a total is a subset-sum problem, so a short line could hold up
-  a booking for hours. SPEC.md gives no limit, so the caller passes one. A line that reaches it is
-  reported as too complex, even if one reading had been found. In a random trial of sound tickets with
-  8 to 16 fares of up to nine digits, 13 in 200,000 reached the default, and all 13 were ambiguous.
+None.
 
 ## Rules that must always hold
 1. The amounts that I'm shown add up to the stated total, to the cent.
 2. The cities that I'm shown are my itinerary's, in its order, with a gap just where it has one.
 3. Each of my flights is paid for by exactly one fare, which is the one that the line gives for it. No
    fare ends at a connection.
-4. I'm never shown a guess: a line with two readings is reported as ambiguous, and a line with one is
-   explained, unless the caller's limit on steps is reached first.
+4. I'm never shown a guess: a line is explained just when exactly one reading passes, and is ambiguous
+   just when more do, unless my itinerary or details are bad or the steps run out. A reading passes if it
+   follows my itinerary, agrees with my details and adds up to the total.
 5. My receipt never divides an amount or a city code, loses nothing, and fits the paper.
-6. No line or itinerary, however garbled, crashes or hangs the booking backend.
+6. No line, itinerary or detail, however garbled, crashes or hangs the booking backend.
+7. I'm never shown a reading that contradicts a fare name or carrier that I gave.
+8. Giving no details gets me the answer of `explain`, which takes none. Giving details that agree with
+   its reading gets me that same reading, unless the steps run out.
 
 ## Other rules
 - A receipt isn't the line as it was spaced: it has one space between pieces, and between a fare's name
@@ -45,3 +29,10 @@ owner's eye.
 - Codes are compared as they're spelled. The itinerary has to say LON where the line does, and not LHR.
 - A connection may be followed by a gap or a side trip, as in `BA X/NYC //BOS BA LON`.
 - An amount may be 0.00, and a flight may land where it took off.
+- One overland stretch is never written as two gaps. So a side trip that comes back overland is refused
+  if the route goes on overland too, as in `BKK (TG HKT 1.00 /-BKK) //SIN`, or ends there.
+- A line that reaches the caller's limit on steps is too complex, even if one reading had been found, or
+  it was already known that none agrees.
+- A flight's two carriers count alike. Either may be left out, and they may be the same.
+- The small caller measures a carrier in bytes, as it does a city. An empty one beside a comma, as in
+  `LON-NYC:Y:BA,`, is bad usage.
