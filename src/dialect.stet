@@ -121,6 +121,8 @@ pub fn cut_total(line: [u8]) -> ([u8], Total)? {
 
 pub fn is_code(code: [u8; 3]) -> Bool { code.all(is_capital) }
 
+pub fn is_carrier(code: Carrier) -> Bool { code.all(is_capital_or_digit) and code.any(is_capital) }
+
 fn is_capital(byte: u8) -> Bool { byte is 'A'..='Z' }
 
 fn is_capital_or_digit(byte: u8) -> Bool { is_capital(byte) or byte.is_digit() }
@@ -170,7 +172,7 @@ fn read_carrier(text: [u8]) -> (Carrier, [u8])? {
   }
 
   [a, b, ..] = text else return none
-  if not [a, b].all(is_capital_or_digit) or not [a, b].any(is_capital) { return none }
+  if not is_carrier([a, b]) { return none }
   ([a, b], text[2..].trim_start())
 }
 
@@ -247,7 +249,8 @@ fn read_fare(text: [u8], name_size: Size) -> Candidate? {
 }
 
 // A fare needn't have a name. It can't be named Q, or it would be spelled just like a surcharge.
-fn is_fare_name(name: [u8]) -> Bool {
+pub fn is_fare_name(name: [u8]) -> Bool {
   first = name.first() else return true
+  if name.size > max_fare_name_size { return false }
   is_capital(first) and name.all(is_capital_or_digit) and name != "Q"
 }

@@ -1,5 +1,6 @@
-// Short ways for tests to write itineraries and pieces.
+// Short ways for tests to write itineraries, details and pieces.
 
+import ./booking { Details }
 import ./dialect { City, Piece }
 import ./route { Flight }
 
@@ -14,6 +15,22 @@ pub fn itinerary(text: Str) -> List<Flight> {
   }
 
   flights
+}
+
+// Reads a word for each flight, as in "Y26 Y26:BA,AA :BA :", where the last gives nothing.
+pub fn details(text: Str) -> List<Details> {
+  var all = List<Details>()
+  for word in text.words() {
+    (name, carriers) = word.cut(':')
+    var given = Details { fare_name: name.bytes }
+    for i, code in (carriers else "").split(',').list() {
+      if not code.is_empty() { given.carriers[i] = [code[0], code[1]] }
+    }
+
+    all.push(given)
+  }
+
+  all
 }
 
 // Reads pieces that have commas between them, as in "LON, BA NYC, Y 1.00".

@@ -1,0 +1,57 @@
+// Which piece may come next in a line, given the fare names and carriers that the booking knows.
+
+import ./dialect { Carrier, Piece }
+import ./route { Flight, Progress }
+
+// What the booking knows of one flight. An empty name is unknown, and so is the carrier if neither
+// is given. A codeshare has two, and the line may show either.
+pub data Details { fare_name: [u8] = [], carriers: [Carrier?; 2] = [none, none] }
+
+pub fn Details.is_blank(self) -> Bool { @fare_name.is_empty() and not @has_carriers() }
+
+pub fn Details.is_valid(self) -> Bool {
+  dialect.is_fare_name(@fare_name)
+    and @carriers.all(given => if given is some(code) { dialect.is_carrier(code) } else { true })
+}
+
+fn Details.has_carriers(self) -> Bool { @carriers[0] is not none or @carriers[1] is not none }
+
+// The details are those of the itinerary's first flights. Nothing is known of any later ones.
+pub data Booking { itinerary: [Flight], details: [Details] = [] }
+
+// The progress along the route, and the names that the fares still to come have to agree with.
+pub type Standing {
+  pub readonly progress: Progress = Progress.start(),
+  // The current journey's latest flight that's given a name. Its others have that name, or none.
+  named_flight: Size? = none,
+  // The same for the journey that a side trip interrupts.
+  interrupted: Size? = none,
+}
+
+pub fn Standing.start() -> Standing { Standing {} }
+
+// Returns the standing after one more piece, or none if the route or the details rule it out.
+pub fn Standing.after(self, piece: Piece, booking: Booking) -> Standing? {
+  next = Standing { ..self, progress: try @progress.after(piece, booking.itinerary) }
+  match piece {
+    :flight(hop) => next.with_flight(@progress.flown, hop.carrier, booking.details)
+    :fare(fare) if not @allows_name(fare.name.bytes, booking.details) => none
+    :fare(_) => Standing { ..next, named_flight: none }
+    :open_side_trip => Standing { ..next, named_flight: none, interrupted: @named_flight }
+    :close_side_trip => Standing { ..next, named_flight: @interrupted, interrupted: none }
+    :origin(_) | :gap(_) | :surcharge(_) => next
+  }
+}
+
+fn Standing.with_flight(self, flight: Size, carrier: Carrier, details: [Details]) -> Standing? {
+  given = details.get(flight) else return self
+  if given.has_carriers() and not given.carriers.has(carrier) { return none }
+  if not @allows_name(given.fare_name, details) { return none }
+  if given.fare_name.is_empty() { self } else { Standing { ..self, named_flight: flight } }
+}
+
+// Whether the current journey may have a fare or a flight with this name, which may be empty.
+fn Standing.allows_name(self, name: [u8], details: [Details]) -> Bool {
+  flight = @named_flight else return true
+  name.is_empty() or details.get(flight)?.fare_name == name
+}
