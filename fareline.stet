@@ -3,6 +3,7 @@
 // A panic would end the backend, so every index and sum has to be proved in range.
 must only panic explicitly
 
+import ./src/booking { Booking }
 import ./src/budget { Budget, OutOfSteps }
 import ./src/dialect { Amount, Piece, Total }
 import ./src/lattice { Stuck }
@@ -159,7 +160,7 @@ export fn explain(line: [u8], itinerary: [Flight], max_steps: Int = default_max_
   var budget = Budget(max_steps)
   divisions = {
     search.matching_divisions(
-      lattice.build(body, itinerary, edit budget),
+      lattice.build(body, Booking { itinerary }, edit budget),
       total.amount.units,
       edit budget,
     )

@@ -43,6 +43,11 @@ pub fn Standing.after(self, piece: Piece, booking: Booking) -> Standing? {
   }
 }
 
+pub spec fn standing_after(pieces: [Piece], booking: Booking) -> Standing? {
+  last = pieces.last() else return Standing.start()
+  (try standing_after(pieces[..pieces.size - 1], booking)).after(last, booking)
+}
+
 fn Standing.with_flight(self, flight: Size, carrier: Carrier, details: [Details]) -> Standing? {
   given = details.get(flight) else return self
   if given.has_carriers() and not given.carriers.has(carrier) { return none }

@@ -1,18 +1,20 @@
-// Finds every division of a line that follows the itinerary, whatever it adds up to. There can be
-// exponentially many, so they're kept as the paths of a graph.
+// Finds every division of a line that follows the itinerary and agrees with the details, whatever
+// it adds up to. There can be exponentially many, so they're kept as the paths of a graph.
 
 part proofs/lattice
 
+import ./agreement
+import ./booking { Booking, Standing, standing_after }
 import ./budget { Budget, OutOfSteps }
 import ./dialect { Candidate, Piece }
-import ./route { Flight, Progress }
+import ./route { Flight }
 import ./rules
 import ./syntax
 
 // A piece, and the earlier node that it follows.
 pub data Link { from: Size, piece: Piece }
 
-// A node is a position in the line together with the progress made by then, and is kept as the
+// A node is a position in the line together with the standing reached by then, and is kept as the
 // links that arrive at it. The first node is the line's start, and the last is its end.
 pub data Lattice { nodes: List<List<Link>> }
   where nodes.size > 0 and every node, links in nodes {
@@ -52,8 +54,10 @@ pub spec fn Lattice.ways(self, node: Int, pieces: [Piece], skipped: Int) -> Int 
 // Counts the paths from start to end that have just these pieces.
 pub spec fn Lattice.times_held(self, pieces: [Piece]) -> Int { @ways(@nodes.size - 1, pieces, 0) }
 
-pub spec fn is_division(pieces: [Piece], body: [u8], itinerary: [Flight]) -> Bool {
-  syntax.spells(body, pieces) and rules.follow(pieces, itinerary)
+pub spec fn is_division(pieces: [Piece], body: [u8], booking: Booking) -> Bool {
+  syntax.spells(body, pieces)
+    and rules.follow(pieces, booking.itinerary)
+    and agreement.agree(pieces, booking.details)
 }
 
 // The offset after these pieces, if the body begins with them and the rules allow that.
@@ -78,15 +82,15 @@ spec fn one_if(condition: Bool) -> Int {
 // No division gets past this offset in the line.
 pub data Stuck { at: Size }
 
-// The links that arrive at one position, grouped by the progress that they make.
-type Arrivals = Map<Progress, List<Link>>
+// The links that arrive at one position, grouped by the standing that they lead to.
+type Arrivals = Map<Standing, List<Link>>
 
 // The links that have yet to become nodes, by the position that they arrive at.
 type Waiting = Map<Int, Arrivals>
 
 // `body` is the line without its total.
-pub fn build(body: [u8], itinerary: [Flight], edit budget: Budget) -> Lattice {
-  require not itinerary.is_empty()
+pub fn build(body: [u8], booking: Booking, edit budget: Budget) -> Lattice {
+  require not booking.itinerary.is_empty()
   claim if fails OutOfSteps(_) {
     (old budget).is_overdrawn()
   } else {
@@ -96,69 +100,75 @@ pub fn build(body: [u8], itinerary: [Flight], edit budget: Budget) -> Lattice {
   // It holds each division once, and nothing else.
   claim if succeeds {
     every pieces: List<Piece> {
-      result.times_held(pieces) == one_if(is_division(pieces, body, itinerary))
+      result.times_held(pieces) == one_if(is_division(pieces, body, booking))
     }
   }
 
   claim if fails Stuck(stuck) {
-    stuck.at <= body.size and every pieces: List<Piece> { not is_division(pieces, body, itinerary) }
+    stuck.at <= body.size and every pieces: List<Piece> { not is_division(pieces, body, booking) }
   }
 
-  claim if fails Stuck(stuck) { is_furthest(stuck.at, body, itinerary) }
+  claim if fails Stuck(stuck) and agreement.are_blank(booking.details) {
+    is_furthest(stuck.at, body, booking.itinerary)
+  }
+
   claim if succeeds {
-    any pieces: List<Piece> { is_division(pieces, body, itinerary) }
+    any pieces: List<Piece> { is_division(pieces, body, booking) }
   }
 
   var nodes = List<List<Link>>(), last_links = List<Link>(), furthest: Size = 0
   var waiting = Waiting()
-  waiting[body.size - body.trim_start().size] = Map.of_pairs([(Progress.start(), List<Link>())])
+  waiting[body.size - body.trim_start().size] = Map.of_pairs([(Standing.start(), List<Link>())])
 
   // What each node stands for.
   spec var places: [Place] = []
-  proof start_is_reached(body, itinerary)
+  proof start_is_reached(body, booking)
 
   for at in 0..body.size + 1 {
     invariant budget.is_left_of(old budget)
-    invariant is_built_before(at, places, nodes, last_links, waiting, body, itinerary)
-    invariant are_all_reached(waiting, body, itinerary)
-    invariant every place in places { place.is_reached(body, itinerary) and place.at <= furthest }
+    invariant is_built_before(at, places, nodes, last_links, waiting, body, booking)
+    invariant are_all_reached(waiting, body, booking)
+    invariant every place in places { place.is_reached(body, booking) and place.at <= furthest }
     invariant places.size == 0 or places.last()?.at == furthest
 
     arrivals = waiting.swap_remove(at) else continue
-    prove every progress, _ in arrivals { Place { at, progress }.is_reached(body, itinerary) }
+    prove every standing, _ in arrivals { Place { at, standing }.is_reached(body, booking) }
     furthest = at
     candidates = dialect.candidates(body[at..])
 
-    for progress, links in arrivals {
+    for standing, links in arrivals {
       invariant budget.is_left_of(old budget)
       invariant is_being_built(
-        at, arrivals, _rest, places, nodes, last_links, waiting, body, itinerary,
+        at, arrivals, _rest, places, nodes, last_links, waiting, body, booking,
       )
-      invariant are_all_reached(waiting, body, itinerary)
-      invariant every place in places { place.is_reached(body, itinerary) and place.at <= at }
+      invariant are_all_reached(waiting, body, booking)
+      invariant every place in places { place.is_reached(body, booking) and place.at <= at }
       invariant _rest.size() == arrivals.size or places.last()?.at == at
 
-      if at == body.size and progress.is_complete(itinerary) { last_links.extend(links) }
-      prove Place { at, progress }.is_reached(body, itinerary)
-      link_onward(edit waiting, nodes.size, at, progress, candidates, body, itinerary, edit budget)
+      if at == body.size and standing.progress.is_complete(booking.itinerary) {
+        last_links.extend(links)
+      }
+
+      prove Place { at, standing }.is_reached(body, booking)
+      link_onward(edit waiting, nodes.size, at, standing, candidates, body, booking, edit budget)
       nodes.push(links)
-      spec places = places + [Place { at, progress }]
+      spec places = places + [Place { at, standing }]
     }
   }
 
-  prove is_finished(places, nodes, last_links, body, itinerary)
+  prove is_finished(places, nodes, last_links, body, booking)
   prove every pieces: List<Piece> {
-    if is_division(pieces, body, itinerary) { last_links.size > 0 }
+    if is_division(pieces, body, booking) { last_links.size > 0 }
   } by {
-    division_has_a_last_link(places, nodes, last_links, pieces, body, itinerary)
+    division_has_a_last_link(places, nodes, last_links, pieces, body, booking)
   }
 
-  proof last_place_is_furthest(places, nodes, last_links, furthest, body, itinerary)
-  proof last_link_ends_a_division(places, nodes, last_links, body, itinerary)
+  proof last_place_is_furthest(places, nodes, last_links, furthest, body, booking)
+  proof last_link_ends_a_division(places, nodes, last_links, body, booking)
   if last_links.is_empty() { fail Stuck { at: furthest } }
   nodes.push(last_links)
   lattice = Lattice { nodes }
-  proof holds_each_division(lattice, places, body, itinerary)
+  proof holds_each_division(lattice, places, body, booking)
   lattice
 }
 
@@ -167,17 +177,17 @@ fn link_onward(
   edit waiting: Waiting,
   from: Size,
   at: Size,
-  progress: Progress,
+  standing: Standing,
   candidates: [Candidate],
   body: [u8],
-  itinerary: [Flight],
+  booking: Booking,
   edit budget: Budget,
 ) {
   proved require at <= body.size and dialect.are_candidates(candidates, body[at..])
   proved require are_all_from_before(waiting, from)
-  spec here = Place { at, progress }
-  proved require here.is_reached(body, itinerary) and are_all_reached(waiting, body, itinerary)
-  claim are_all_from_before(waiting, from + 1) and are_all_reached(waiting, body, itinerary)
+  spec here = Place { at, standing }
+  proved require here.is_reached(body, booking) and are_all_reached(waiting, body, booking)
+  claim are_all_from_before(waiting, from + 1) and are_all_reached(waiting, body, booking)
   claim if fails OutOfSteps(_) {
     (old budget).is_overdrawn()
   } else {
@@ -185,32 +195,32 @@ fn link_onward(
   }
 
   claim if succeeds {
-    has_gained(waiting, old waiting, from, here, candidates, body, itinerary)
+    has_gained(waiting, old waiting, from, here, candidates, body, booking)
   }
 
   for done, candidate in candidates {
-    invariant budget.is_left_of(old budget) and are_all_reached(waiting, body, itinerary)
+    invariant budget.is_left_of(old budget) and are_all_reached(waiting, body, booking)
 
     // The candidates so far have each added their link.
-    invariant has_gained(waiting, old waiting, from, here, candidates[..done], body, itinerary)
+    invariant has_gained(waiting, old waiting, from, here, candidates[..done], body, booking)
 
-    proof unfold here.after(candidate.piece, body, itinerary)
-    proof next_is_reached(here, candidate.piece, body, itinerary)
-    next = progress.after(candidate.piece, itinerary) else continue
+    proof unfold here.after(candidate.piece, body, booking)
+    proof next_is_reached(here, candidate.piece, body, booking)
+    next = standing.after(candidate.piece, booking) else continue
     budget.spend_step()
     end = body.size - candidate.rest.size
     add_link(edit waiting, end, next, Link { from, piece: candidate.piece })
   }
 }
 
-fn add_link(edit waiting: Waiting, at: Int, progress: Progress, take link: Link) {
+fn add_link(edit waiting: Waiting, at: Int, standing: Standing, take link: Link) {
   proved require are_all_from_before(waiting, link.from + 1)
   claim are_all_from_before(waiting, (old link).from + 1)
   claim every place: Place {
     waiting_at(waiting, place)
       == waiting_at(old waiting, place)
-        + if place == Place { at, progress } { [old link] } else { [] }
+        + if place == Place { at, standing } { [old link] } else { [] }
   }
 
-  waiting.get_or_insert(at, Map()).get_or_insert(progress, []).push(link)
+  waiting.get_or_insert(at, Map()).get_or_insert(standing, []).push(link)
 }

@@ -1,9 +1,9 @@
 import ./budget { OutOfSteps }
 import ./helpers { itinerary }
 
-fn lattice_of(body: Str, route: Str, max_steps: Int = 1000) -> Lattice {
+fn lattice_of(body: Str, route: Str, max_steps: Int = 1000, given: Str = "") -> Lattice {
   var budget = Budget(max_steps)
-  build(body, itinerary(route), edit budget)
+  build(body, Booking { itinerary: itinerary(route), details: helpers.details(given) }, edit budget)
 }
 
 fn Lattice.path_count(self) -> Int {
@@ -21,6 +21,14 @@ test "there's a path for each division" {
 test "the itinerary tells a flight from a fare's name" {
   expect lattice_of("LONBANYCAACHIY 1.00", "LON-NYC").path_count() == 1
   expect lattice_of("LONBANYCAACHIY 1.00", "LON-NYC-CHI").path_count() == 1
+}
+
+test "there's no path for a division that disagrees with the details" {
+  (body, route) = ("LONBANYCY450.00BALONM75.00", "LON-NYC-LON")
+  expect lattice_of(body, route, given: ":BA :").path_count() == 6
+  expect lattice_of(body, route, given: "Y4 :").path_count() == 2
+  expect lattice_of(body, route, given: "Y4 M").path_count() == 1
+  expect lattice_of(body, route, given: each("Y J", ": :AA")) fails Stuck { .. }
 }
 
 test "divisions that differ only in their amounts share their nodes" {
