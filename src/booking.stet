@@ -19,6 +19,10 @@ fn Details.has_carriers(self) -> Bool { @carriers[0] is not none or @carriers[1]
 // The details are those of the itinerary's first flights. Nothing is known of any later ones.
 pub data Booking { itinerary: [Flight], details: [Details] = [] }
 
+pub fn Booking.with_first_details(self, count: Size) -> Booking {
+  Booking { itinerary: @itinerary, details: @details.first_items(count) }
+}
+
 // The progress along the route, and the names that the fares still to come have to agree with.
 pub type Standing {
   pub readonly progress: Progress = Progress.start(),
