@@ -3,7 +3,8 @@
 // A panic would end the backend, so every index and sum has to be proved in range.
 must only panic explicitly
 
-import ./src/booking { Booking }
+import ./src/blame { Disagreement }
+import ./src/booking { Booking, Details }
 import ./src/budget { Budget, OutOfSteps }
 import ./src/dialect { Amount, Piece, Total }
 import ./src/lattice { Stuck }
@@ -18,6 +19,9 @@ import ./src/syntax
 // A value for `max_steps`. A line that takes them all may cost about a second.
 export const default_max_steps = 1_000_000
 
+// One flight of the itinerary, and what the booking knows of it.
+pub data BookedFlight { flight: Flight, details: Details = Details {} }
+
 // Two readings that both pass. There may be more.
 pub data Rivals { first: Reading, second: Reading }
 
@@ -29,11 +33,17 @@ pub type Problem =
   | no_total
   // At this offset in bytes, the line stops following the dialect or the itinerary.
   | unreadable(Size)
-  // The line follows the itinerary, but no reading of it adds up to this, its stated total.
+  // Some readings follow the itinerary and agree with any details, but none of those adds up to
+  // this, the stated total.
   | wrong_total(Amount)
   | ambiguous(Rivals)
   // `max_steps` ran out before the line was settled.
   | too_complex
+  // The flight at this index is given a fare name or a carrier that the dialect doesn't allow.
+  | bad_detail(Size)
+  // Some readings follow the itinerary, but none agrees with the details. This is the lowest index
+  // for which none agrees with those of the flights up to and including it.
+  | disagreement(Size)
 
 // Says what's wrong, in a sentence for a log or for staff.
 export fn Problem.message(self) -> Text {
@@ -45,6 +55,10 @@ export fn Problem.message(self) -> Text {
     :wrong_total(total) => "no reading of the line adds up to {total}"
     :ambiguous(_) => "the line is ambiguous: more than one reading adds up to its total"
     :too_complex => "the line couldn't be settled within max_steps"
+    :bad_detail(index) =>
+      "the flight at index {index} has a fare name or carrier that the dialect doesn't allow"
+    :disagreement(index) =>
+      "the line disagrees with the fare name or carriers of the flight at index {index}"
   }
 }
 
@@ -151,22 +165,38 @@ export fn explain(line: [u8], itinerary: [Flight], max_steps: Int = default_max_
     is_fair(rivals.first, line, itinerary) and is_fair(rivals.second, line, itinerary)
   }
 
+  explain_with_details(line, itinerary.map(flight => BookedFlight { flight }), max_steps)
+}
+
+// This is `explain`, but a reading also has to agree with the fare names and carriers that are
+// given. If none does, the line is read again about log2(flights) times to find the flight at
+// fault, and those steps count toward `max_steps` too.
+export fn explain_with_details(
+  line: [u8],
+  flights: [BookedFlight],
+  max_steps: Int = default_max_steps,
+) -> Reading fails Problem {
+  itinerary = flights.map(booked => booked.flight)
+  details = flights.map(booked => booked.details)
   if itinerary.is_empty() { fail :no_flights }
   if itinerary.find_where(flight => not flight.has_valid_codes()) is some(index) {
     fail :bad_flight(index)
   }
 
+  if details.find_where(given => not given.is_valid()) is some(index) { fail :bad_detail(index) }
+
   (body, total) = dialect.cut_total(line) else fail :no_total
   var budget = Budget(max_steps)
   divisions = {
     search.matching_divisions(
-      lattice.build(body, Booking { itinerary }, edit budget),
+      blame.lattice_or_fault(body, Booking { itinerary, details }, edit budget),
       total.amount.units,
       edit budget,
     )
   } catch e {
     match e {
       Stuck(stuck) => fail :unreadable(stuck.at)
+      Disagreement(disagreement) => fail :disagreement(disagreement.flight)
       OutOfSteps(_) => fail :too_complex
     }
   }
