@@ -23,13 +23,16 @@ pub fn Booking.with_first_details(self, count: Size) -> Booking {
   Booking { itinerary: @itinerary, details: @details.first_items(count) }
 }
 
+// A standing is hashed at every step, and optional indexes would slow down lines with no details.
+const no_flight = -1
+
 // The progress along the route, and the names that the fares still to come have to agree with.
 pub type Standing {
   pub readonly progress: Progress = Progress.start(),
   // The current journey's latest flight that's given a name. Its others have that name, or none.
-  named_flight: Size? = none,
+  named_flight: Int = no_flight,
   // The same for the journey that a side trip interrupts.
-  interrupted: Size? = none,
+  interrupted: Int = no_flight,
 }
 
 pub fn Standing.start() -> Standing { Standing {} }
@@ -40,9 +43,9 @@ pub fn Standing.after(self, piece: Piece, booking: Booking) -> Standing? {
   match piece {
     :flight(hop) => next.with_flight(@progress.flown, hop.carrier, booking.details)
     :fare(fare) if not @allows_name(fare.name.bytes, booking.details) => none
-    :fare(_) => Standing { ..next, named_flight: none }
-    :open_side_trip => Standing { ..next, named_flight: none, interrupted: @named_flight }
-    :close_side_trip => Standing { ..next, named_flight: @interrupted, interrupted: none }
+    :fare(_) => Standing { ..next, named_flight: no_flight }
+    :open_side_trip => Standing { ..next, named_flight: no_flight, interrupted: @named_flight }
+    :close_side_trip => Standing { ..next, named_flight: @interrupted, interrupted: no_flight }
     :origin(_) | :gap(_) | :surcharge(_) => next
   }
 }
@@ -61,6 +64,6 @@ fn Standing.with_flight(self, flight: Size, carrier: Carrier, details: [Details]
 
 // Whether the current journey may have a fare or a flight with this name, which may be empty.
 fn Standing.allows_name(self, name: [u8], details: [Details]) -> Bool {
-  flight = @named_flight else return true
-  name.is_empty() or details.get(flight)?.fare_name == name
+  given = details.get(@named_flight) else return true
+  name.is_empty() or given.fare_name == name
 }
