@@ -1,8 +1,10 @@
 // Tries the library on made-up tickets, whose codes and names are chosen to look like each other.
 
 import random { Rng }
-import ../fareline { explain, wrap_for_receipt }
+import ../fareline { BookedFlight, explain, explain_with_details, wrap_for_receipt }
+import ../src/booking { Details }
 import ../src/helpers { city }
+import ../src/reading { Reading }
 import ../src/route { Flight }
 import ./model { decimal }
 
@@ -122,6 +124,77 @@ test "it agrees with the model, on sound lines and damaged ones" (seed: Int) {
           :wrong_total(_) => expect passing.is_empty() and not readings.is_empty()
           :ambiguous(rivals) => {
             expect passing.size >= 2 and rivals.first != rivals.second
+            expect passing.has(rivals.first) and passing.has(rivals.second)
+          }
+          else => panic("{problem.message()}")
+        }
+
+        continue
+      }
+
+      expect passing == [found]
+    }
+  }
+}
+
+// Most of the details are those of one reading. Some are another's, or made up, or left out.
+fn make_details(edit rng: Rng, readings: [Reading], flight_count: Int) -> List<Details> {
+  var details = List.filled(flight_count, Details {})
+  usual = rng.below(max(readings.size, 1))
+  for flight in 0..flight_count {
+    var name = names[rng.below(names.size)].bytes
+    (code, other) = (pick(edit rng, carriers), pick(edit rng, carriers))
+    var carrier = [code[0], code[1]]
+    if not readings.is_empty() and rng.chance(0.85) {
+      source = readings[if rng.chance(0.8) { usual } else { rng.below(readings.size) }]
+      carrier = source.legs[flight].carrier
+      for journey in source.journeys {
+        if journey.flights.has(flight) and journey.fare_name != "" {
+          name = journey.fare_name.bytes
+        }
+      }
+    }
+
+    if rng.chance(0.6) { details[flight].fare_name = name }
+    if rng.chance(0.5) {
+      slot = rng.below(2)
+      details[flight].carriers[slot] = carrier
+      if rng.chance(0.5) { details[flight].carriers[1 - slot] = [other[0], other[1]] }
+    }
+  }
+
+  details
+}
+
+test "it agrees with the model, with right details and wrong ones" (seed: Int) {
+  set_time_limit(120s)
+  var rng = random.new(seed)
+  var ticket = make_ticket(edit rng)
+  if rng.chance(0.2) { ticket.damage(edit rng) }
+  body = ticket.cramped(edit rng)
+  (readings, flights) = (model.readings(body, "USD", ticket.flights), ticket.itinerary())
+
+  for _ in 0..8 {
+    details = make_details(edit rng, readings, flights.size)
+    booked =
+      List.filled_by(flights.size, i => BookedFlight { flight: flights[i], details: details[i] })
+    agreeing = readings.filter(each => model.agrees(each, details))
+
+    for total in Set.of(agreeing.first_items(8).map(each => each.total.units) + [ticket.cents, 1]) {
+      line = "{body}USD{decimal(total)}END"
+      passing = agreeing.filter(each => each.total.units == total)
+      found = explain_with_details(line, booked) catch problem {
+        match problem {
+          :unreadable(at) => {
+            expect readings.is_empty()
+            expect explain(line, flights) fails :unreadable(at)
+          }
+          :disagreement(flight) => {
+            expect not readings.is_empty() and model.disagreement(readings, details) == flight
+          }
+          :wrong_total(_) => expect passing.is_empty() and not agreeing.is_empty()
+          :ambiguous(rivals) => {
+            expect rivals.first != rivals.second
             expect passing.has(rivals.first) and passing.has(rivals.second)
           }
           else => panic("{problem.message()}")

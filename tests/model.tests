@@ -1,6 +1,7 @@
 // A slow, plain reader, written from README.md's account of the dialect. It lists every division of
 // a line, and only then judges each as a whole. It uses the library's types, but none of its code.
 
+import ../src/booking { Details }
 import ../src/dialect { Money }
 import ../src/reading { Gap, Journey, Leg, Reading, Surcharge }
 
@@ -17,6 +18,33 @@ pub fn readings(body: Str, currency: Str, flights: [(Text, Text)]) -> List<Readi
   divisions(rest)
     .filter(tokens => follows(origin, tokens, flights) and is_well_formed(tokens))
     .map(tokens => reading_of(origin, tokens, currency, flights))
+}
+
+// Returns whether a reading agrees with the details of the first flights.
+pub fn agrees(reading: Reading, details: [Details]) -> Bool {
+  for i, given in details {
+    carriers = given.carriers.filter(carrier => carrier is not none)
+    if not carriers.is_empty() and not carriers.has(reading.legs[i].carrier) { return false }
+  }
+
+  reading.journeys.all(journey => {
+    var names = Set<List<u8>>()
+    names.add(journey.fare_name.bytes)
+    for flight in journey.flights {
+      if flight < details.size { names.add(details[flight].fare_name) }
+    }
+
+    names.count(name => not name.is_empty()) <= 1
+  })
+}
+
+// Returns the lowest N for which no reading agrees with the details of flights 0 to N.
+pub fn disagreement(all: [Reading], details: [Details]) -> Int? {
+  for last in 0..details.size {
+    if not all.any(reading => agrees(reading, details[..=last])) { return last }
+  }
+
+  none
 }
 
 pub fn decimal(cents: Int) -> Text { "{cents / 100}.{(cents % 100).zero_pad(2)}" }
