@@ -67,9 +67,9 @@ static void report_problem(const fareline_Problem *problem) {
   }
 }
 
-static int explain(const char *line, fareline_FlightSlice itinerary, int64_t width) {
+static int explain(const char *line, fareline_BookedFlightSlice flights, int64_t width) {
   fareline_Bytes bytes = {(const uint8_t *)line, strlen(line)};
-  fareline_ReadingOrProblem result = fareline_explain(bytes, itinerary, fareline_default_max_steps);
+  fareline_ReadingOrProblem result = fareline_explain_with_details(bytes, flights, fareline_default_max_steps);
   if (result.kind == fareline_ReadingOrProblem_failed) {
     report_problem(&result.failed);
     fareline_drop_Problem(&result.failed);
@@ -81,8 +81,34 @@ static int explain(const char *line, fareline_FlightSlice itinerary, int64_t wid
   return status;
 }
 
+// Reads nothing, or BA, or BA,AA. The library judges what the characters are.
+static bool read_carriers(const char *text, fareline_Details *details) {
+  if (!*text) return true;
+  for (size_t i = 0; i < 2; i++, text += 3) {
+    if (strcspn(text, ",:") != 2) return false;
+    details->carriers.data[i].is_some = true;
+    memcpy(details->carriers.data[i].value.data, text, 2);
+    if (text[2] != ',') return !text[2];
+  }
+  return false;
+}
+
+// Returns false for bad usage. The fare's name is borrowed from the text.
+static bool read_flight(const char *text, fareline_BookedFlight *booked) {
+  if (strlen(text) < 7 || text[3] != '-') return false;
+  *booked = (fareline_BookedFlight){0};
+  memcpy(booked->flight.from.data, text, 3);
+  memcpy(booked->flight.to.data, text + 4, 3);
+  if (text[7] != ':') return !text[7];
+
+  const char *name = text + 8;
+  size_t size = strcspn(name, ":");
+  booked->details.fare_name = (fareline_Bytes){(const uint8_t *)name, size};
+  return !name[size] || read_carriers(name + size + 1, &booked->details);
+}
+
 static int usage(void) {
-  fprintf(stderr, "usage: explain WIDTH LINE FROM-TO...\n");
+  fprintf(stderr, "usage: explain WIDTH LINE FROM-TO[:NAME[:CARRIER[,CARRIER]]]...\n");
   return BAD_USAGE;
 }
 
@@ -94,14 +120,11 @@ int main(int argc, char **argv) {
   if (errno || end == argv[1] || *end) return usage();
 
   size_t count = (size_t)argc - 3;
-  fareline_Flight flights[count];
+  fareline_BookedFlight flights[count];
   for (size_t i = 0; i < count; i++) {
-    const char *flight = argv[3 + i];
-    if (strlen(flight) != 7 || flight[3] != '-') return usage();
-    memcpy(flights[i].from.data, flight, 3);
-    memcpy(flights[i].to.data, flight + 4, 3);
+    if (!read_flight(argv[3 + i], &flights[i])) return usage();
   }
-  int status = explain(argv[2], (fareline_FlightSlice){flights, count}, width);
+  int status = explain(argv[2], (fareline_BookedFlightSlice){flights, count}, width);
   if (fflush(stdout) || ferror(stdout)) {
     fprintf(stderr, "the output couldn't be written\n");
     return NOT_WRITTEN;

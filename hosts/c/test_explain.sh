@@ -41,8 +41,33 @@ echo "no reading of the line adds up to 451.00" | check 1 32 LONBANYCY450.00USD4
 echo "the line stops following the dialect or the itinerary at offset 3" | check 1 32 $line LON-BOS
 echo "the flight at index 0 has a code that isn't three capital letters" | check 1 32 $line LON-nyc
 echo "the line doesn't end with a currency, a total and END" | check 1 32 "" LON-NYC
-echo "usage: explain WIDTH LINE FROM-TO..." | check 2 32 $line LONNYC
-echo "usage: explain WIDTH LINE FROM-TO..." | check 2 wide $line LON-NYC
+usage="usage: explain WIDTH LINE FROM-TO[:NAME[:CARRIER[,CARRIER]]]..."
+echo "$usage" | check 2 32 $line LONNYC
+echo "$usage" | check 2 wide $line LON-NYC
+
+check 0 32 LONBANYCY1375.00BALONY1375.00USD1750.00END LON-NYC:Y1:BA,AA NYC-LON <<'END_OF_OUTPUT'
+     375.00  fare Y1 for BA LON-NYC
+    1375.00  fare Y for BA NYC-LON
+    1750.00  total in USD
+
+LON BA NYC Y1 375.00 BA LON Y
+1375.00 USD1750.00 END
+END_OF_OUTPUT
+
+for given in : :: :Y :Y: ::BA :Y:BA :Y:BA,AA ::AA,BA; do
+  "$program" 32 $line LON-NYC | check 0 32 $line LON-NYC$given
+done
+for given in :J ::AA :Y:AA,IB :J:BA; do
+  echo "the line disagrees with the fare name or carriers of the flight at index 0" |
+    check 1 32 $line LON-NYC$given
+done
+for given in :Q :y :ABCDEFGHI ::12 :Y,J :Y:BA,aa ":$(printf '\377')"; do
+  echo "the flight at index 1 has a fare name or carrier that the dialect doesn't allow" |
+    check 1 32 LON LON-NYC:Y "NYC-LON$given"
+done
+for given in :Y:BA,AA,IB :Y:B :Y:BA:AA :Y:BAA :Y:BA, :Y:,BA :Y:B, :Y:B: :Y:BA,AA, :Y:BA: ::: Y; do
+  echo "$usage" | check 2 32 LON LON-NYC:Y NYC-LON$given
+done
 
 status=0
 printed=$("$program" 8 $line LON-NYC 2>&1 >/dev/null) || status=$?

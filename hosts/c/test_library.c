@@ -65,6 +65,32 @@ static void test_long_ticket(void) {
   fareline_drop_Reading(&result.ok);
 }
 
+static void test_long_ticket_with_details(void) {
+  enum { COUNT = 100000 };
+  const fareline_BookedFlight outward = {.flight = {.from = lon, .to = nyc},
+                                         .details.fare_name = {(const uint8_t *)"Y1", 2}};
+  const fareline_BookedFlight homeward = {.flight = {.from = nyc, .to = lon},
+                                          .details.fare_name = {(const uint8_t *)"Y", 1}};
+  fareline_BookedFlight *flights = calloc(COUNT, sizeof *flights);
+  EXPECT(flights);
+  for (size_t i = 0; i < COUNT; i++) flights[i] = i % 2 ? homeward : outward;
+
+  char *line = repeated("LON", "BANYCY1375.00BALONY1375.00", COUNT / 2, "USD87500000.00END");
+  const fareline_Bytes bytes = {(const uint8_t *)line, strlen(line)};
+  const fareline_BookedFlightSlice booked = {flights, COUNT};
+  fareline_ReadingOrProblem result = fareline_explain_with_details(bytes, booked, fareline_default_max_steps);
+  EXPECT(result.kind == fareline_ReadingOrProblem_ok && result.ok.journeys.size == COUNT);
+  for (size_t i = 0; i < COUNT; i++) EXPECT(result.ok.journeys.data[i].amount == (i % 2 ? 137500 : 37500));
+  fareline_drop_Reading(&result.ok);
+
+  // A name may hold any bytes, as a line may.
+  flights[COUNT - 1].details.fare_name = (fareline_Bytes){(const uint8_t *)"Y\0\xff", 3};
+  result = fareline_explain_with_details(bytes, booked, fareline_default_max_steps);
+  EXPECT(fails_with(result, fareline_Problem_bad_detail) && result.failed.bad_detail == COUNT - 1);
+  free(line);
+  free(flights);
+}
+
 static void test_long_runs(void) {
   const char *fillers[] = {"9", " ", "Y", "(", "."};
   for (size_t i = 0; i < sizeof fillers / sizeof *fillers; i++) {
@@ -105,6 +131,7 @@ static void test_running_out_of_memory(void) {
 static void *run_tests(void *unused) {
   test_raw_bytes();
   test_long_ticket();
+  test_long_ticket_with_details();
   test_long_runs();
   test_hostile_line();
   test_running_out_of_memory();
