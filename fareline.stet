@@ -3,6 +3,7 @@
 // A panic would end the backend, so every index and sum has to be proved in range.
 must only panic explicitly
 
+import ./src/agreement
 import ./src/blame { Disagreement }
 import ./src/booking { Booking, Details }
 import ./src/budget { Budget, OutOfSteps }
@@ -79,6 +80,11 @@ spec fn Division.passes(self, line: [u8], itinerary: [Flight]) -> Bool {
   @fits(line, itinerary) and dialect.sum_of(@pieces) == @total.amount.units
 }
 
+// It passes, and agrees with the booking's details too.
+spec fn Division.passes_with(self, line: [u8], booking: Booking) -> Bool {
+  @passes(line, booking.itinerary) and agreement.agree(@pieces, booking.details)
+}
+
 spec fn Division.is_shown_by(self, found: Reading, itinerary: [Flight]) -> Bool {
   meaning.lists(found, @pieces, itinerary)
     and found.currency == @total.currency
@@ -88,6 +94,11 @@ spec fn Division.is_shown_by(self, found: Reading, itinerary: [Flight]) -> Bool 
 
 spec fn has_bad_code(flight: Flight) -> Bool {
   not (syntax.is_code(flight.from) and syntax.is_code(flight.to))
+}
+
+spec fn has_bad_detail(given: Details) -> Bool {
+  not syntax.is_fare_name(given.fare_name)
+    or any carrier in given.carriers { carrier is some(code) and not syntax.is_carrier(code) }
 }
 
 // What a passenger relies on in any reading that's shown, whatever the dialect's rules are.
@@ -140,6 +151,7 @@ export fn explain(line: [u8], itinerary: [Flight], max_steps: Int = default_max_
   claim (fails :no_flights) == itinerary.is_empty()
   claim (fails :bad_flight(_)) == itinerary.any(has_bad_code)
   claim if fails :bad_flight(index) { itinerary.find_where(has_bad_code) == index }
+  claim not (fails :bad_detail(_) or fails :disagreement(_))
   claim if fails :no_total {
     every cut in 0..=line.size { not syntax.has_total_at(line, cut) }
   }
@@ -176,6 +188,100 @@ export fn explain_with_details(
   flights: [BookedFlight],
   max_steps: Int = default_max_steps,
 ) -> Reading fails Problem {
+  claim terminates
+  claim never panics
+
+  spec booking = Booking {
+    itinerary: flights.map(booked => booked.flight),
+    details: flights.map(booked => booked.details),
+  }
+
+  // A reading is never a guess.
+  claim if succeeds {
+    any only: Division {
+      only.passes_with(line, booking)
+        and only.is_shown_by(result, booking.itinerary)
+        and every other: Division { other == only or not other.passes_with(line, booking) }
+    }
+  }
+
+  // A line is called ambiguous only if it is.
+  claim if fails :ambiguous(rivals) {
+    any first: Division {
+      any second: Division {
+        first != second
+          and first.passes_with(line, booking)
+          and second.passes_with(line, booking)
+          and first.is_shown_by(rivals.first, booking.itinerary)
+          and second.is_shown_by(rivals.second, booking.itinerary)
+      }
+    }
+  }
+
+  // Nor is a line refused if it has a reading, unless the steps run out or the booking is bad.
+  claim if fails :no_total
+      or fails :unreadable(_)
+      or fails :disagreement(_)
+      or fails :wrong_total(_) {
+    every division: Division { not division.passes_with(line, booking) }
+  }
+
+  // A problem blames what's really at fault.
+  claim (fails :no_flights) == flights.is_empty()
+  claim (fails :bad_flight(_)) == booking.itinerary.any(has_bad_code)
+  claim if fails :bad_flight(index) { booking.itinerary.find_where(has_bad_code) == index }
+  claim (fails :bad_detail(_))
+    == (booking.details.any(has_bad_detail) and not booking.itinerary.any(has_bad_code))
+  claim if fails :bad_detail(index) { booking.details.find_where(has_bad_detail) == index }
+  claim if fails :no_total {
+    every cut in 0..=line.size { not syntax.has_total_at(line, cut) }
+  }
+
+  claim if fails :unreadable(at) {
+    at < line.size and every division: Division { not division.fits(line, booking.itinerary) }
+  }
+
+  claim if fails :unreadable(at) {
+    any cut in 0..=line.size {
+      syntax.has_total_at(line, cut) and lattice.is_furthest(at, line[..cut], booking.itinerary)
+    }
+  }
+
+  // Some division agrees up to the flight that's blamed, and none agrees with that flight too.
+  claim if fails :disagreement(index) {
+    index < flights.size and any division: Division {
+      division.fits(line, booking.itinerary)
+        and agreement.agree(division.pieces, booking.details[..index])
+    }
+  }
+
+  claim if fails :disagreement(index) {
+    every division: Division {
+      not (division.fits(line, booking.itinerary)
+        and agreement.agree(division.pieces, booking.details[..index + 1]))
+    }
+  }
+
+  claim if fails :wrong_total(stated) {
+    any division: Division {
+      division.fits(line, booking.itinerary)
+        and agreement.agree(division.pieces, booking.details)
+        and division.total.amount == stated
+    }
+  }
+
+  // No reading that's shown is unfair, or contradicts a detail.
+  claim if succeeds {
+    is_fair(result, line, booking.itinerary) and result.agrees_with(booking.details)
+  }
+
+  claim if fails :ambiguous(rivals) {
+    is_fair(rivals.first, line, booking.itinerary)
+      and is_fair(rivals.second, line, booking.itinerary)
+      and rivals.first.agrees_with(booking.details)
+      and rivals.second.agrees_with(booking.details)
+  }
+
   itinerary = flights.map(booked => booked.flight)
   details = flights.map(booked => booked.details)
   if itinerary.is_empty() { fail :no_flights }
@@ -201,7 +307,14 @@ export fn explain_with_details(
     }
   }
 
-  prove every pieces in divisions { Division { pieces, total }.passes(line, itinerary) }
+  prove every pieces in divisions { Division { pieces, total }.passes_with(line, booking) }
+  prove every pieces in divisions {
+    every shown: Reading {
+      if meaning.lists(shown, pieces, itinerary) { shown.agrees_with(details) }
+    }
+  } by {
+    meaning.agrees_as_its_pieces_do(shown, pieces, itinerary, details)
+  }
 
   match divisions {
     [] => fail :wrong_total(total.amount)

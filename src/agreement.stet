@@ -14,6 +14,15 @@ pub spec fn agree(pieces: [Piece], details: [Details]) -> Bool {
   agree(before, details) and agrees_next(before, last, details)
 }
 
+pub proof fn fewer_details_agree_too(pieces: [Piece], details: [Details], count: Int) {
+  require 0 <= count <= details.size, agree(pieces, details)
+  claim agree(pieces, details[..count])
+
+  if pieces.size > 0 {
+    fewer_details_agree_too(pieces[..pieces.size - 1], details, count)
+  }
+}
+
 pub spec fn agrees_next(before: [Piece], piece: Piece, details: [Details]) -> Bool {
   covered = rules.awaiting_fare(before, rules.trip(before))
   match piece {

@@ -3,15 +3,54 @@
 import ./agreement
 import ./booking { Booking }
 import ./budget { Budget, OutOfSteps }
+import ./dialect { Piece }
 import ./lattice { Lattice, Stuck }
 
 // The first flight whose details, with those before it, leave the line with no division.
 pub data Disagreement { flight: Size }
 
+// Whether some division follows the itinerary, and agrees with the first `count` flights' details.
+pub spec fn has_division(body: [u8], booking: Booking, count: Int) -> Bool {
+  0 <= count <= booking.details.size and any pieces: List<Piece> {
+    lattice.is_division(pieces, body, booking.with_first_details(count))
+  }
+}
+
 // This is `lattice.build`, except that it's only `Stuck` if no division follows the itinerary, and
 // then at an offset that the details don't affect. A sound line is read just once.
 pub fn lattice_or_fault(body: [u8], booking: Booking, edit budget: Budget) -> Lattice {
   require not booking.itinerary.is_empty()
+  claim if fails OutOfSteps(_) {
+    (old budget).is_overdrawn()
+  } else {
+    budget.is_left_of(old budget)
+  }
+
+  claim if succeeds {
+    every pieces: List<Piece> {
+      result.times_held(pieces) == if lattice.is_division(pieces, body, booking) { 1 } else { 0 }
+    }
+  }
+
+  claim if succeeds {
+    any pieces: List<Piece> { lattice.is_division(pieces, body, booking) }
+  }
+
+  claim if fails Stuck(_) or fails Disagreement(_) {
+    every pieces: List<Piece> { not lattice.is_division(pieces, body, booking) }
+  }
+
+  claim if fails Stuck(stuck) {
+    stuck.at <= body.size
+      and not has_division(body, booking, 0)
+      and lattice.is_furthest(stuck.at, body, booking.itinerary)
+  }
+
+  claim if fails Disagreement(fault) {
+    fault.flight < booking.details.size
+      and has_division(body, booking, fault.flight)
+      and not has_division(body, booking, fault.flight + 1)
+  }
 
   lattice.build(body, booking, edit budget) catch Stuck(stuck) {
     if booking.details.all(given => given.is_blank()) { fail stuck }
@@ -26,10 +65,27 @@ pub fn lattice_or_fault(body: [u8], booking: Booking, edit budget: Budget) -> La
 // which flight it is, since a fare's name may come long after its flights, and after a side trip's.
 fn first_disagreement(body: [u8], booking: Booking, edit budget: Budget) -> Size {
   require not booking.itinerary.is_empty()
+  proved require has_division(body, booking, 0)
+    and not has_division(body, booking, booking.details.size)
+  claim if fails OutOfSteps(_) {
+    (old budget).is_overdrawn()
+  } else {
+    budget.is_left_of(old budget)
+  }
+
+  claim if succeeds {
+    result < booking.details.size
+      and has_division(body, booking, result)
+      and not has_division(body, booking, result + 1)
+  }
 
   // Some division agrees with the first `met` flights' details, and none with the first `unmet`.
   var met: Size = 0, unmet: Size = booking.details.size
   while unmet - met > 1 {
+    decreases unmet - met
+    invariant budget.is_left_of(old budget) and met < unmet <= booking.details.size
+    invariant has_division(body, booking, met) and not has_division(body, booking, unmet)
+
     middle = (met + unmet) / 2
     if can_divide(body, booking.with_first_details(middle), edit budget) {
       met = middle
@@ -43,6 +99,15 @@ fn first_disagreement(body: [u8], booking: Booking, edit budget: Budget) -> Size
 
 fn can_divide(body: [u8], booking: Booking, edit budget: Budget) -> Bool {
   require not booking.itinerary.is_empty()
+  claim if fails OutOfSteps(_) {
+    (old budget).is_overdrawn()
+  } else {
+    budget.is_left_of(old budget)
+  }
+
+  claim if succeeds {
+    result == any pieces: List<Piece> { lattice.is_division(pieces, body, booking) }
+  }
 
   _ = lattice.build(body, booking, edit budget) catch Stuck(_) { return false }
   true

@@ -1,7 +1,11 @@
 // Which piece may come next in a line, given the fare names and carriers that the booking knows.
 
+part proofs/booking
+
+import ./agreement
 import ./dialect { Carrier, Piece }
 import ./route { Flight, Progress }
+import ./rules
 
 // What the booking knows of one flight. An empty name is unknown, and so is the carrier if neither
 // is given. A codeshare has two, and the line may show either.
@@ -53,6 +57,22 @@ pub fn Standing.after(self, piece: Piece, booking: Booking) -> Standing? {
 pub spec fn standing_after(pieces: [Piece], booking: Booking) -> Standing? {
   last = pieces.last() else return Standing.start()
   (try standing_after(pieces[..pieces.size - 1], booking)).after(last, booking)
+}
+
+// Taking the pieces one at a time accepts just the lines that follow the rules and agree.
+pub proof fn accepts_just_what_agrees(pieces: [Piece], booking: Booking) {
+  claim (rules.follow(pieces, booking.itinerary) and agreement.agree(pieces, booking.details))
+    == (standing_after(pieces, booking) is some(standing)
+      and standing.progress.is_complete(booking.itinerary))
+  claim if agreement.are_blank(booking.details) {
+    (standing_after(pieces, booking) is not none) == rules.may_begin_line(pieces, booking.itinerary)
+  }
+
+  steps_keep_agreement(pieces, booking)
+  route.agrees_with_the_rules(pieces, booking.itinerary)
+  if rules.may_begin_line(pieces, booking.itinerary) {
+    none_awaits_between_journeys(pieces, 0, booking.itinerary)
+  }
 }
 
 fn Standing.with_flight(self, flight: Size, carrier: Carrier, details: [Details]) -> Standing? {

@@ -4,7 +4,7 @@
 part proofs/lattice
 
 import ./agreement
-import ./booking { Booking, Standing, standing_after }
+import ./booking { Booking, Standing, accepts_just_what_agrees, standing_after }
 import ./budget { Budget, OutOfSteps }
 import ./dialect { Candidate, Piece }
 import ./route { Flight }

@@ -1,5 +1,7 @@
 // What a reading has to say about the pieces of its line, for claims to use.
 
+import ./agreement
+import ./booking { Details }
 import ./dialect { Piece }
 import ./reading { Reading }
 import ./route { Flight }
@@ -45,6 +47,61 @@ pub spec fn has_entry(
       and journey.amount == fare.amount
       and journey.is_side_trip == (rules.trip(before) != 0)
     :origin(_) | :open_side_trip | :close_side_trip => true
+  }
+}
+
+// A reading agrees with the details just if its pieces do.
+pub proof fn agrees_as_its_pieces_do(
+  reading: Reading,
+  pieces: [Piece],
+  itinerary: [Flight],
+  details: [Details],
+) {
+  require lists(reading, pieces, itinerary)
+  claim reading.agrees_with(details) == agreement.agree(pieces, details)
+
+  first_entries_agree(reading, pieces, pieces.size, itinerary, details)
+}
+
+proof fn first_entries_agree(
+  reading: Reading,
+  pieces: [Piece],
+  count: Int,
+  itinerary: [Flight],
+  details: [Details],
+) {
+  require lists(reading, pieces, itinerary), 0 <= count <= pieces.size
+  decreases count
+  claim agreement.agree(pieces[..count], details)
+    == ((every i, leg in reading.legs {
+      i >= rules.flight_count(pieces[..count]) or leg.agrees_with(details.get(i))
+    })
+      and every i, journey in reading.journeys {
+        i >= fare_count(pieces[..count]) or journey.agrees_with(details)
+      })
+
+  if count > 0 {
+    spec before = pieces[..count - 1]
+    first_entries_agree(reading, pieces, count - 1, itinerary, details)
+    prove pieces[..count] == before + [pieces[count - 1]] and pieces[..count][..count - 1] == before
+    entry_agrees(reading, before, pieces[count - 1], itinerary, details)
+  }
+}
+
+proof fn entry_agrees(
+  reading: Reading,
+  before: [Piece],
+  piece: Piece,
+  itinerary: [Flight],
+  details: [Details],
+) {
+  require has_entry(reading, before, piece, itinerary)
+
+  spec flown = rules.flight_count(before)
+  claim agreement.agrees_next(before, piece, details) == match piece {
+    :flight(_) => reading.legs[flown].agrees_with(details.get(flown))
+    :fare(_) => reading.journeys[fare_count(before)].agrees_with(details)
+    else => true
   }
 }
 

@@ -1,5 +1,6 @@
 // What one division of a line means. A flight is known by its index in the itinerary.
 
+import ./booking { Details }
 import ./dialect { Amount, Carrier, City, Currency, Piece, Total }
 import ./meaning
 import ./receipt
@@ -83,6 +84,31 @@ spec fn Gap.is_in(self, itinerary: [Flight]) -> Bool {
   @from != @to
     and itinerary.get(@next_flight - 1)?.to == @from
     and itinerary.get(@next_flight)?.from == @to
+}
+
+// It contradicts no carrier or fare name that's given.
+pub spec fn Reading.agrees_with(self, details: [Details]) -> Bool {
+  (every flight, leg in @legs { leg.agrees_with(details.get(flight)) })
+    and every journey in @journeys { journey.agrees_with(details) }
+}
+
+pub spec fn Leg.agrees_with(self, details: Details?) -> Bool {
+  given = details else return true
+  (every carrier in given.carriers { carrier is none })
+    or any carrier in given.carriers { carrier == @carrier }
+}
+
+pub spec fn Journey.agrees_with(self, details: [Details]) -> Bool {
+  every flight in @flights {
+    name = details.get(flight)?.fare_name
+    not differ(name, @fare_name.bytes)
+      and every other in @flights { not differ(name, details.get(other)?.fare_name) }
+  }
+}
+
+// Whether both names are known, and aren't the same.
+spec fn differ(first: [u8]?, second: [u8]?) -> Bool {
+  first is some(one) and second is some(other) and one.size > 0 and other.size > 0 and one != other
 }
 
 // It follows the route once more, to know where the side trips are.

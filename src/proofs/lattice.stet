@@ -227,7 +227,7 @@ proof fn division_ends_at_the_end(pieces: [Piece], body: [u8], booking: Booking)
     == (place_after(pieces, body, booking) is some(place) and place.is_end(body, booking))
 
   place_follows_text_and_route(pieces, body, booking)
-  route.agrees_with_the_rules(pieces, booking.itinerary)
+  accepts_just_what_agrees(pieces, booking)
 }
 
 proof fn each_place_has_a_node(
@@ -411,12 +411,13 @@ proof fn last_place_is_furthest(
   require every place in places { place.is_reached(body, booking) and place.at <= at }
   claim if agreement.are_blank(booking.details) { is_furthest(at, body, booking.itinerary) }
 
+  if not agreement.are_blank(booking.details) { return }
   prove every pieces: List<Piece> {
     offset_after(pieces, body, booking.itinerary) == place_after(pieces, body, booking)?.at
       and (offset_after(pieces, body, booking.itinerary) else 0) <= at
   } by {
     place_follows_text_and_route(pieces, body, booking)
-    route.steps_keep_the_rules(pieces, booking.itinerary)
+    accepts_just_what_agrees(pieces, booking)
     each_place_has_a_node(places, nodes, last_links, pieces, body, booking)
   }
 }
