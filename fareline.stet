@@ -92,6 +92,15 @@ spec fn Division.is_shown_by(self, found: Reading, itinerary: [Flight]) -> Bool 
     and @is_spelled_by(found.spaced_line.bytes)
 }
 
+// The reading depends on nothing else, so two calls that choose one division return the same.
+spec fn Division.is_assembled_as(self, found: Reading, itinerary: [Flight]) -> Bool {
+  rules.follow(@pieces, itinerary)
+    and syntax.are_valid(@pieces)
+    and syntax.is_code(@total.currency)
+    and reading.assemble(@pieces, @total, itinerary) returns _
+    and reading.assemble(@pieces, @total, itinerary) == found
+}
+
 spec fn has_bad_code(flight: Flight) -> Bool {
   not (syntax.is_code(flight.from) and syntax.is_code(flight.to))
 }
@@ -125,6 +134,7 @@ export fn explain(line: [u8], itinerary: [Flight], max_steps: Int = default_max_
     any only: Division {
       only.passes(line, itinerary)
         and only.is_shown_by(result, itinerary)
+        and only.is_assembled_as(result, itinerary)
         and every other: Division { other == only or not other.passes(line, itinerary) }
     }
   }
@@ -201,6 +211,7 @@ export fn explain_with_details(
     any only: Division {
       only.passes_with(line, booking)
         and only.is_shown_by(result, booking.itinerary)
+        and only.is_assembled_as(result, booking.itinerary)
         and every other: Division { other == only or not other.passes_with(line, booking) }
     }
   }

@@ -1,7 +1,10 @@
 // Claims about the library that are kept off its exports.
 
-import ./fareline { explain }
+import ./fareline { BookedFlight, explain, explain_with_details }
+import ./src/agreement
 import ./src/budget { steps_asked }
+import ./src/dialect { Piece }
+import ./src/meaning
 import ./src/reading { Reading }
 import ./src/route { Flight }
 
@@ -16,4 +19,57 @@ pub fn explain_keeps_to_its_steps(line: [u8], itinerary: [Flight], max_steps: In
   }
 
   explain(line, itinerary, max_steps)
+}
+
+// The same goes with details, including the steps that it takes to find the flight at fault.
+pub fn details_keep_to_the_steps(line: [u8], flights: [BookedFlight], max_steps: Int) -> Reading {
+  claim if fails :too_complex {
+    steps_asked() == max(max_steps, 0) + 1
+  } else {
+    steps_asked() <= max(max_steps, 0)
+  }
+
+  explain_with_details(line, flights, max_steps)
+}
+
+pub proof fn no_details_change_nothing(line: [u8], flights: [BookedFlight], max_steps: Int) {
+  require agreement.are_blank(flights.map(booked => booked.details))
+
+  spec itinerary = flights.map(booked => booked.flight)
+  claim if explain(line, itinerary, max_steps) returns found {
+    explain_with_details(line, flights, max_steps) == found
+  }
+
+  claim if explain(line, itinerary, max_steps) fails problem {
+    explain_with_details(line, flights, max_steps) fails problem
+  }
+
+  prove itinerary.map(flight => BookedFlight { flight }) == flights
+}
+
+// Valid details that agree with the reading of `explain` give that same reading, unless the steps
+// run out.
+pub proof fn agreeing_details_keep_the_reading(
+  line: [u8],
+  flights: [BookedFlight],
+  found: Reading,
+  max_steps: Int,
+  other_max_steps: Int,
+) {
+  spec itinerary = flights.map(booked => booked.flight)
+  spec details = flights.map(booked => booked.details)
+
+  require if explain(line, itinerary, max_steps) returns plain { plain == found } else { false }
+  require found.agrees_with(details)
+
+  claim if explain_with_details(line, flights, other_max_steps) returns checked { checked == found }
+  claim if explain_with_details(line, flights, other_max_steps) fails problem {
+    problem is :too_complex | :bad_detail(_)
+  }
+
+  prove every pieces: List<Piece> {
+    if meaning.lists(found, pieces, itinerary) { agreement.agree(pieces, details) }
+  } by {
+    meaning.agrees_as_its_pieces_do(found, pieces, itinerary, details)
+  }
 }

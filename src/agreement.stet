@@ -14,6 +14,7 @@ pub spec fn agree(pieces: [Piece], details: [Details]) -> Bool {
   agree(before, details) and agrees_next(before, last, details)
 }
 
+// So if some division agrees up to a flight, and none with it, no earlier flight is at fault.
 pub proof fn fewer_details_agree_too(pieces: [Piece], details: [Details], count: Int) {
   require 0 <= count <= details.size, agree(pieces, details)
   claim agree(pieces, details[..count])
