@@ -3,7 +3,7 @@
 A library for C that explains the fare calculation line of an air ticket. Give it the line and the
 itinerary. It tries every way to divide the line, and accepts the one whose cities follow the
 itinerary and whose amounts add up to the stated total. It says which flights each amount covers, and
-wraps the line for a receipt.
+wraps the line for a receipt. It can also check the line against the booking's fare names and carriers.
 
 ## Try it
 Build the library, and the small caller in hosts/c/explain.c:
@@ -60,14 +60,58 @@ hundredths, and no text ends in a zero byte. Calls share no state, so any thread
 | Problem | Meaning |
 |-|-|
 | `no_flights`, `bad_flight` | The itinerary is empty, or has a code that isn't three capital letters. |
+| `bad_detail` | The flight at the given index is the first with a fare name or carrier that the dialect doesn't allow. |
 | `no_total` | The line doesn't end with a currency, a total and `END`. |
 | `unreadable` | At the given offset, the line stops following the dialect or the itinerary. |
-| `wrong_total` | It follows the itinerary, but no reading adds up to the total. |
+| `disagreement` | Some readings follow the itinerary, but none agrees with the details. It gives the lowest index N for which none agrees with those of flights 0 to N. |
+| `wrong_total` | Some readings follow the itinerary and agree with any details, but none of those adds up to the total. |
 | `ambiguous` | More than one reading passes. Two of them come with the problem. |
 | `too_complex` | `max_steps` ran out. On the worst lines tried, the default of a million took up to 0.9 s and 150 MB. |
 
+The first that applies is reported, unless the steps run out before it's found.
 `fareline_Problem_message` puts a problem into words. Running out of memory aborts the process,
 unless the call is inside `fareline_TRY` (see fareline_rt.h).
+
+## Fare names and carriers
+`fareline_explain` accepts any fare name. So many cramped lines are ambiguous, and a name can hide a
+mistake: `LONBANYCY450.00USD50.00END` is explained as 50.00 under Y4. `fareline_explain_with_details`
+also takes a fare name and up to two carriers with each flight. Whatever you leave zero is unknown. A
+reading then has to *agree* with those details:
+
+- Each flight that has carriers given is shown with one of them.
+- Each named fare has exactly the name given for every flight that it covers, where one is given. A side
+  trip's flights answer to their own fares.
+- No fare covers two flights that are given different names. Apart from that, an unnamed fare agrees with
+  any name, and stays unnamed.
+
+The small caller takes a flight as `LON-NYC`, `LON-NYC:Y26`, `LON-NYC:Y26:BA,AA` or `LON-NYC::BA`. This
+line is ambiguous without the name:
+
+```sh
+dist/explain 32 LONBANYCY1375.00BALONY1375.00USD1750.00END LON-NYC:Y1:BA,AA NYC-LON
+```
+```text
+     375.00  fare Y1 for BA LON-NYC
+    1375.00  fare Y for BA NYC-LON
+    1750.00  total in USD
+
+LON BA NYC Y1 375.00 BA LON Y
+1375.00 USD1750.00 END
+```
+In the C program above, this can take the place of `flights` and `result`:
+
+```c
+  fareline_BookedFlight flights[] = {{
+      .flight = {.from = {"LON"}, .to = {"NYC"}},
+      .details.fare_name = {(const uint8_t *)"Y26", 3},
+      .details.carriers.data = {{.is_some = true, .value = {"BA"}}, {.is_some = true, .value = {"AA"}}},
+  }};
+  fareline_ReadingOrProblem result =
+      fareline_explain_with_details((fareline_Bytes){(const uint8_t *)line, strlen(line)},
+                                    (fareline_BookedFlightSlice){flights, 1}, fareline_default_max_steps);
+```
+If no reading agrees, the line is read again to find what's at fault, about a dozen times for 1,000
+flights. Those steps count toward `max_steps` too.
 
 ## The dialect
 A line is the first city, then any of the pieces below, and then the total.
@@ -97,13 +141,18 @@ or a fare of 5.00 named Q2. The total decides. It can't when two such choices ca
 receipt is never ambiguous.
 
 ## What's proved
-These hold for every line and itinerary. A division *passes* if the line spells its pieces and its
-total, the pieces follow the itinerary and the table above, and their amounts add up to that total.
+These hold for every line, itinerary and set of details, and what they say of `explain` goes for
+`explain_with_details` too. A division *passes* if the line spells its pieces and its total, the pieces
+follow the itinerary and the table above, they agree with any details, and their amounts add up to that
+total.
 
 - **A reading is never a guess.** One is returned only if exactly one division passes.
 - **A line with one reading is explained, and a line with more is reported as `ambiguous`,** unless the
-  itinerary is bad or the steps run out. The two readings that come with `ambiguous` are of different
-  divisions, which both pass.
+  itinerary or a detail is bad, or the steps run out. The two readings that come with `ambiguous` are of
+  different divisions, which both pass.
+- **No reading contradicts a fare name or carrier that you gave,** including those two.
+- **With no details, both calls give the same answer** at the same `max_steps`. Details that agree with
+  the reading that you'd get without them give that same reading, unless one is bad or the steps run out.
 - **A reading says what its line does.** That covers which flights each fare and surcharge is for, the
   amounts and fare names, each journey's ends and whether it's a side trip, the carriers, connections
   and gaps, the currency and the total.
@@ -119,20 +168,25 @@ total, the pieces follow the itinerary and the table above, and their amounts ad
 - **`explain` takes at most `max_steps` steps,** and reports `too_complex` only when it needs one more.
   What counts as a step is up to the code, so this proves no limit on time or memory.
 - **A problem blames what's at fault.** `no_flights` is just for an empty itinerary, and `bad_flight`
-  just for one with a bad code, and names the first such flight. `no_total` is only for a line that ends
-  with no total. `unreadable` is only for one that has a total but no division that follows the
-  itinerary, and its offset is inside the line, as far as any run of pieces gets. `wrong_total` is only
-  for one that has such a division, and gives the stated total.
+  just for one with a bad code, and names the first such flight. `bad_detail` is the same for a bad
+  name or carrier in a good itinerary. `no_total` is only for a line that ends with no total.
+  `unreadable` is only for one that has a total but no division that follows the itinerary, and its
+  offset is inside the line, as far as any run of pieces gets, whatever the details are. `disagreement`
+  is only for one where such a division agrees up to the flight that it names, and none agrees with that
+  flight too. `wrong_total` is only for one where such a division agrees throughout, and gives the stated
+  total.
 
-The claims are in fareline.stet and proved.stet. They state the dialect apart from the code, in three
-files: src/syntax.stet for how pieces are written, src/rules.stet for their order, and src/meaning.stet
-for what a reading says about them. The proofs can't show that those match this page, or the backend.
-The longer proofs are in src/proofs/.
+The claims are in fareline.stet and proved.stet. They state the dialect apart from the code, in four
+files: src/syntax.stet for how pieces are written, src/rules.stet for their order, src/agreement.stet for
+when they agree with details, and src/meaning.stet for what a reading says about them. The proofs can't
+show that those match this page, or the backend. The longer proofs are in src/proofs/.
 
 ## What's only tested
 - That a short ticket needs few steps, that the default settles a sample of tickets with up to 16 fares
   of up to nine digits, and that very long and hostile lines finish. The time and memory that a step
   takes have only been measured by hand.
+- That the default settles a ticket of 100,000 fares like the example's with every name given, and finds
+  the wrong name among 1,000.
 - A problem's message.
 - Where a receipt has its spaces, and so that paper 23 wide will always do. Also that its rows are as
   full as they can be, and that it reads back with no ambiguity.
@@ -141,4 +195,5 @@ The longer proofs are in src/proofs/.
   small stacks, short of memory, and on lines of up to 100,000 flights.
 
 As a check on the claims' dialect, generated lines, sound and damaged, are compared with a slow reader
-in tests/model.tests, which lists every division and gives every field of each reading.
+in tests/model.tests, which lists every division and gives every field of each reading. They're
+tried with no details, right ones and wrong ones.
