@@ -79,11 +79,12 @@ fn first_disagreement(body: [u8], booking: Booking, edit budget: Budget) -> Size
       and not has_division(body, booking, result + 1)
   }
 
-  // Some division agrees with the first `met` flights' details, and none with the first `unmet`.
   var met: Size = 0, unmet: Size = booking.details.size
   while unmet - met > 1 {
     decreases unmet - met
     invariant budget.is_left_of(old budget) and met < unmet <= booking.details.size
+
+    // Some division agrees with the first `met` flights' details, and none with the first `unmet`.
     invariant has_division(body, booking, met) and not has_division(body, booking, unmet)
 
     middle = (met + unmet) / 2

@@ -83,7 +83,6 @@ proof fn first_entries_agree(
   if count > 0 {
     spec before = pieces[..count - 1]
     first_entries_agree(reading, pieces, count - 1, itinerary, details)
-    prove pieces[..count] == before + [pieces[count - 1]] and pieces[..count][..count - 1] == before
     entry_agrees(reading, before, pieces[count - 1], itinerary, details)
   }
 }

@@ -35,11 +35,7 @@ proof fn a_clash_is_never_mended(before: [Piece], piece: Piece, booking: Booking
   require rules.may_begin_line(before, booking.itinerary)
   require rules.may_come_next(before, piece, booking.itinerary)
   claim may_yet_agree(before, booking.details)
-      or not may_yet_agree(before + [piece], booking.details) by {
-    cases piece
-  }
-
-  prove (before + [piece])[..before.size] == before
+    or not may_yet_agree(before + [piece], booking.details)
 
   none_awaits_between_journeys(before, rules.trip(before), booking.itinerary)
 }
@@ -73,10 +69,8 @@ proof fn steps_keep_agreement(pieces: [Piece], booking: Booking) {
 
   if pieces.last() is some(last) {
     spec before = pieces[..pieces.size - 1]
-    prove before + [last] == pieces
     steps_keep_agreement(before, booking)
     route.steps_keep_the_rules(before, booking.itinerary)
-    route.steps_keep_the_rules(pieces, booking.itinerary)
     if rules.may_begin_line(pieces, booking.itinerary) {
       a_clash_is_never_mended(before, last, booking)
       if standing_after(before, booking) is some(standing) {
