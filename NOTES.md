@@ -1,10 +1,13 @@
 # Notes
 
 ## Open questions
-None.
+- **Who should get a fare's odd cents?** A fare is to be "shared equally, rounded to the cent". But 100.00
+  over three flights would then be three times 33.33, and the prices would miss the total, against rule 1.
+  So where a fare doesn't divide evenly, its earliest flights pay a cent more than the rest: 33.34, 33.33
+  and 33.33. Would the owner rather have other flights pay them?
 
 ## Rules that must always hold
-1. The amounts that I'm shown add up to the stated total, to the cent.
+1. The amounts that I'm shown add up to the stated total, to the cent, whether by fare or by flight.
 2. The cities that I'm shown are my itinerary's, in its order, with a gap just where it has one.
 3. Each of my flights is paid for by exactly one fare, which is the one that the line gives for it. No
    fare ends at a connection.
@@ -16,6 +19,8 @@ None.
 7. I'm never shown a reading that contradicts a fare name or carrier that I gave.
 8. Giving no details gets me the answer of `explain`, which takes none. Giving details that agree with
    its reading gets me that same reading, unless the steps run out.
+9. My flight's share is less than a cent away from its exact part of the fare that covers it.
+10. A surcharge goes in full to the flight that it covers, and to no other.
 
 ## Other rules
 - A receipt isn't the line as it was spaced: it has one space between pieces, and between a fare's name
@@ -36,3 +41,4 @@ None.
 - A flight's two carriers count alike. Either may be left out, and they may be the same.
 - The small caller measures a carrier in bytes, as it does a city. An empty one beside a comma, as in
   `LON-NYC:Y:BA,`, is bad usage.
+- A fare's shares add up to that fare, so an odd cent never moves to another fare's flight.
