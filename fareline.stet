@@ -10,6 +10,7 @@ import ./src/budget { Budget, OutOfSteps }
 import ./src/dialect { Amount, Piece, Total }
 import ./src/lattice { Stuck }
 import ./src/meaning
+import ./src/price { BadReading }
 import ./src/reading { Reading }
 import ./src/receipt { TooNarrow }
 import ./src/route { Flight }
@@ -335,6 +336,14 @@ export fn explain_with_details(
       second: reading.assemble(second, total, itinerary),
     })
   }
+}
+
+// Returns a price for each flight, in the itinerary's order: its share of the fare that covers it,
+// plus its own surcharges. A fare is shared equally, and any cents left over go to its earliest
+// flights, one each, so the prices add up to the total. It never fails for a reading as `explain`
+// or `explain_with_details` returned it.
+export fn price_each_flight(explained: Reading) -> List<Amount> fails BadReading {
+  price.by_flight(explained)
 }
 
 // Returns the reading's `spaced_line` in rows of at most `width` characters, with a line feed
