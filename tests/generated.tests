@@ -1,7 +1,9 @@
 // Tries the library on made-up tickets, whose codes and names are chosen to look like each other.
 
 import random { Rng }
-import ../fareline { BookedFlight, explain, explain_with_details, wrap_for_receipt }
+import ../fareline {
+  BookedFlight, explain, explain_with_details, price_each_flight, wrap_for_receipt,
+}
 import ../src/booking { Details }
 import ../src/helpers { city }
 import ../src/reading { Reading }
@@ -226,6 +228,24 @@ test "a receipt keeps every character, divides no part, and has only one reading
 
     expect rest.is_empty()
   }
+}
+
+test "each flight's price is the model's, and they add up to the total" (seed: Int) {
+  var rng = random.new(seed)
+  var ticket = make_ticket(edit rng)
+
+  // The usual amounts are round, and so most would divide evenly.
+  for edit part in ticket.parts {
+    if not amounts.any(cents => decimal(cents) == part) { continue }
+    odd_cents = rng.below(10)
+    part = "{part[..part.size - 1]}{odd_cents}"
+    ticket.cents += odd_cents
+  }
+
+  found = explain("{ticket.parts.join(" ")} USD{decimal(ticket.cents)} END", ticket.itinerary())
+  prices = price_each_flight(found).map(price => price.units)
+  expect prices == model.prices(found)
+  expect prices.sum() == ticket.cents
 }
 
 // The claims say that it only gives up after all its steps, but not that it uses them well.

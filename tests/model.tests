@@ -47,6 +47,25 @@ pub fn disagreement(all: [Reading], details: [Details]) -> Int? {
   none
 }
 
+// Returns each flight's price in cents. A fare is dealt to its flights a cent at a time, like
+// cards.
+pub fn prices(reading: Reading) -> List<Int> {
+  List.filled_by(reading.legs.size, flight => {
+    var cents = 0
+    for journey in reading.journeys {
+      for cent in 0..journey.amount.units {
+        if journey.flights[cent % journey.flights.size] == flight { cents += 1 }
+      }
+    }
+
+    for extra in reading.surcharges {
+      if extra.flight == flight { cents += extra.amount.units }
+    }
+
+    cents
+  })
+}
+
 pub fn decimal(cents: Int) -> Text { "{cents / 100}.{(cents % 100).zero_pad(2)}" }
 
 fn is_letter(byte: u8) -> Bool { 'A' <= byte <= 'Z' }
