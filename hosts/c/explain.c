@@ -27,7 +27,7 @@ static void print_journey(const fareline_Journey *journey, const fareline_Leg *l
   printf("\n");
 }
 
-static void print_reading(const fareline_Reading *reading) {
+static void print_fares_and_surcharges(const fareline_Reading *reading) {
   for (size_t i = 0; i < reading->journeys.size; i++) {
     print_journey(&reading->journeys.data[i], reading->legs.data);
   }
@@ -36,6 +36,27 @@ static void print_reading(const fareline_Reading *reading) {
     printf("surcharge on ");
     print_flight(&reading->legs.data[reading->surcharges.data[i].flight]);
     printf("\n");
+  }
+}
+
+static void print_prices(const fareline_Reading *reading) {
+  fareline_Decimal2ListOrBadReading prices = fareline_price_each_flight(reading);
+  // Only a reading that its caller has changed is refused.
+  if (prices.kind == fareline_Decimal2ListOrBadReading_failed) abort();
+  for (size_t i = 0; i < prices.ok.size; i++) {
+    print_amount(prices.ok.data[i]);
+    printf("flight ");
+    print_flight(&reading->legs.data[i]);
+    printf("\n");
+  }
+  fareline_drop_Decimal2List(&prices.ok);
+}
+
+static void print_reading(const fareline_Reading *reading, bool is_by_flight) {
+  if (is_by_flight) {
+    print_prices(reading);
+  } else {
+    print_fares_and_surcharges(reading);
   }
   print_amount(reading->total);
   printf("total in %.3s\n", reading->currency.data);
@@ -67,7 +88,7 @@ static void report_problem(const fareline_Problem *problem) {
   }
 }
 
-static int explain(const char *line, fareline_BookedFlightSlice flights, int64_t width) {
+static int explain(const char *line, fareline_BookedFlightSlice flights, int64_t width, bool is_by_flight) {
   fareline_Bytes bytes = {(const uint8_t *)line, strlen(line)};
   fareline_ReadingOrProblem result = fareline_explain_with_details(bytes, flights, fareline_default_max_steps);
   if (result.kind == fareline_ReadingOrProblem_failed) {
@@ -75,7 +96,7 @@ static int explain(const char *line, fareline_BookedFlightSlice flights, int64_t
     fareline_drop_Problem(&result.failed);
     return REFUSED;
   }
-  print_reading(&result.ok);
+  print_reading(&result.ok, is_by_flight);
   int status = print_receipt(&result.ok, width);
   fareline_drop_Reading(&result.ok);
   return status;
@@ -108,11 +129,16 @@ static bool read_flight(const char *text, fareline_BookedFlight *booked) {
 }
 
 static int usage(void) {
-  fprintf(stderr, "usage: explain WIDTH LINE FROM-TO[:NAME[:CARRIER[,CARRIER]]]...\n");
+  fprintf(stderr, "usage: explain [--by-flight] WIDTH LINE FROM-TO[:NAME[:CARRIER[,CARRIER]]]...\n");
   return BAD_USAGE;
 }
 
 int main(int argc, char **argv) {
+  bool is_by_flight = argc > 1 && strcmp(argv[1], "--by-flight") == 0;
+  if (is_by_flight) {
+    argc--;
+    argv++;
+  }
   if (argc < 4) return usage();
   char *end;
   errno = 0;
@@ -124,7 +150,7 @@ int main(int argc, char **argv) {
   for (size_t i = 0; i < count; i++) {
     if (!read_flight(argv[3 + i], &flights[i])) return usage();
   }
-  int status = explain(argv[2], (fareline_BookedFlightSlice){flights, count}, width);
+  int status = explain(argv[2], (fareline_BookedFlightSlice){flights, count}, width, is_by_flight);
   if (fflush(stdout) || ferror(stdout)) {
     fprintf(stderr, "the output couldn't be written\n");
     return NOT_WRITTEN;

@@ -41,7 +41,7 @@ echo "no reading of the line adds up to 451.00" | check 1 32 LONBANYCY450.00USD4
 echo "the line stops following the dialect or the itinerary at offset 3" | check 1 32 $line LON-BOS
 echo "the flight at index 0 has a code that isn't three capital letters" | check 1 32 $line LON-nyc
 echo "the line doesn't end with a currency, a total and END" | check 1 32 "" LON-NYC
-usage="usage: explain WIDTH LINE FROM-TO[:NAME[:CARRIER[,CARRIER]]]..."
+usage="usage: explain [--by-flight] WIDTH LINE FROM-TO[:NAME[:CARRIER[,CARRIER]]]..."
 echo "$usage" | check 2 32 $line LONNYC
 echo "$usage" | check 2 wide $line LON-NYC
 
@@ -69,17 +69,68 @@ for given in :Y:BA,AA,IB :Y:B :Y:BA:AA :Y:BAA :Y:BA, :Y:,BA :Y:B, :Y:B: :Y:BA,AA
   echo "$usage" | check 2 32 LON LON-NYC:Y NYC-LON$given
 done
 
-status=0
-printed=$("$program" 8 $line LON-NYC 2>&1 >/dev/null) || status=$?
-if [ "$status" != 1 ] || [ "$printed" != "the receipt needs a width of 9" ]; then
-  printf 'FAILED: on narrow paper it exited with %s, and printed:\n%s\n' "$status" "$printed"
-  exit 1
-fi
+check 0 --by-flight 32 'LONBAX/DXBQ25.00EKBKK(TGHKTTGBKKM14180.00)QFSYD//MELQFLONY261450.00USD1655.00END' \
+  LON-DXB DXB-BKK BKK-HKT HKT-BKK BKK-SYD MEL-LON <<'END_OF_OUTPUT'
+     387.50  flight BA LON-DXB
+     362.50  flight EK DXB-BKK
+      90.00  flight TG BKK-HKT
+      90.00  flight TG HKT-BKK
+     362.50  flight QF BKK-SYD
+     362.50  flight QF MEL-LON
+    1655.00  total in USD
+Overland from SYD to MEL
 
-# A receipt that couldn't be written mustn't pass for one that was.
-status=0
-printed=$("$program" 32 $line LON-NYC 2>&1 >/dev/full) || status=$?
-if [ "$status" != 3 ] || [ "$printed" != "the output couldn't be written" ]; then
-  printf 'FAILED: on a full disk it exited with %s, and printed:\n%s\n' "$status" "$printed"
-  exit 1
-fi
+LON BA X/DXB Q25.00 EK BKK (TG
+HKT TG BKK M14 180.00) QF SYD
+//MEL QF LON Y26 1450.00
+USD1655.00 END
+END_OF_OUTPUT
+
+check 0 --by-flight 80 'LON BA NYC Q25.00 AA CHI 0.00 /-BOS BA LON Y 200.00 USD225.00 END' \
+  LON-NYC NYC-CHI BOS-LON <<'END_OF_OUTPUT'
+      25.00  flight BA LON-NYC
+       0.00  flight AA NYC-CHI
+     200.00  flight BA BOS-LON
+     225.00  total in USD
+Overland from CHI to BOS
+
+LON BA NYC Q25.00 AA CHI 0.00 /-BOS BA LON Y 200.00 USD225.00 END
+END_OF_OUTPUT
+
+check 0 --by-flight 32 LONBANYCY1375.00BALONY1375.00USD1750.00END LON-NYC:Y1 NYC-LON <<'END_OF_OUTPUT'
+     375.00  flight BA LON-NYC
+    1375.00  flight BA NYC-LON
+    1750.00  total in USD
+
+LON BA NYC Y1 375.00 BA LON Y
+1375.00 USD1750.00 END
+END_OF_OUTPUT
+
+check 1 --by-flight 32 LONBANYCY1375.00BALONY1375.00USD1750.00END LON-NYC NYC-LON <<'END_OF_OUTPUT'
+the line is ambiguous: more than one reading adds up to its total
+LON BA NYC Y1 375.00 BA LON Y 1375.00 USD1750.00 END
+LON BA NYC Y 1375.00 BA LON Y1 375.00 USD1750.00 END
+END_OF_OUTPUT
+
+echo "$usage" | check 2
+echo "$usage" | check 2 --by-flight
+echo "$usage" | check 2 --by-flight 32 $line
+echo "$usage" | check 2 32 --by-flight $line LON-NYC
+echo "$usage" | check 2 --by-flight --by-flight 32 $line LON-NYC
+
+for option in "" --by-flight; do
+  status=0
+  printed=$("$program" $option 8 $line LON-NYC 2>&1 >/dev/null) || status=$?
+  if [ "$status" != 1 ] || [ "$printed" != "the receipt needs a width of 9" ]; then
+    printf 'FAILED: on narrow paper it exited with %s, and printed:\n%s\n' "$status" "$printed"
+    exit 1
+  fi
+
+  # A receipt that couldn't be written mustn't pass for one that was.
+  status=0
+  printed=$("$program" $option 32 $line LON-NYC 2>&1 >/dev/full) || status=$?
+  if [ "$status" != 3 ] || [ "$printed" != "the output couldn't be written" ]; then
+    printf 'FAILED: on a full disk it exited with %s, and printed:\n%s\n' "$status" "$printed"
+    exit 1
+  fi
+done

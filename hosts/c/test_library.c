@@ -91,6 +91,24 @@ static void test_long_ticket_with_details(void) {
   free(flights);
 }
 
+// One fare covers all the flights, and leaves a cent over for each of the first 777.
+static void test_prices_of_long_ticket(void) {
+  enum { COUNT = 100000 };
+  char *line = repeated("LON", "BANYCQ1.00BALON", COUNT / 2, "Y1234007.77USD1284007.77END");
+  fareline_ReadingOrProblem result = explain(line, strlen(line), nyc, COUNT);
+  free(line);
+  EXPECT(result.kind == fareline_ReadingOrProblem_ok);
+
+  fareline_Decimal2ListOrBadReading prices = fareline_price_each_flight(&result.ok);
+  result.ok.surcharges.data[0].flight = COUNT;
+  EXPECT(fareline_price_each_flight(&result.ok).kind == fareline_Decimal2ListOrBadReading_failed);
+  fareline_drop_Reading(&result.ok);  // The prices borrow nothing.
+
+  EXPECT(prices.kind == fareline_Decimal2ListOrBadReading_ok && prices.ok.size == COUNT);
+  for (size_t i = 0; i < COUNT; i++) EXPECT(prices.ok.data[i] == (i < 777 ? 1235 : 1234) + (i % 2 ? 0 : 100));
+  fareline_drop_Decimal2List(&prices.ok);
+}
+
 static void test_long_runs(void) {
   const char *fillers[] = {"9", " ", "Y", "(", "."};
   for (size_t i = 0; i < sizeof fillers / sizeof *fillers; i++) {
@@ -132,6 +150,7 @@ static void *run_tests(void *unused) {
   test_raw_bytes();
   test_long_ticket();
   test_long_ticket_with_details();
+  test_prices_of_long_ticket();
   test_long_runs();
   test_hostile_line();
   test_running_out_of_memory();
