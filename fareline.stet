@@ -343,6 +343,16 @@ export fn explain_with_details(
 // flights, one each, so the prices add up to the total. It never fails for a reading as `explain`
 // or `explain_with_details` returned it.
 export fn price_each_flight(explained: Reading) -> List<Amount> fails BadReading {
+  claim terminates
+  claim never panics
+
+  claim succeeds == price.is_priceable(explained)
+  claim if succeeds { result.size == explained.legs.size }
+  claim if succeeds { result.sum(each => each.units) == explained.total.units }
+  claim if succeeds and explained.pays_once_for_each_flight() {
+    price.share_each_fare(result, explained)
+  }
+
   price.by_flight(explained)
 }
 

@@ -1,10 +1,11 @@
 // Claims about the library that are kept off its exports.
 
-import ./fareline { BookedFlight, explain, explain_with_details }
+import ./fareline { BookedFlight, explain, explain_with_details, price_each_flight }
 import ./src/agreement
 import ./src/budget { steps_asked }
 import ./src/dialect { Piece }
 import ./src/meaning
+import ./src/price
 import ./src/reading { Reading }
 import ./src/route { Flight }
 
@@ -72,4 +73,39 @@ pub proof fn agreeing_details_keep_the_reading(
   } by {
     meaning.agrees_as_its_pieces_do(found, pieces, itinerary, details)
   }
+}
+
+// Every line that's explained has its prices, whether or not details were given.
+pub proof fn explained_lines_are_priced(
+  line: [u8],
+  itinerary: [Flight],
+  flights: [BookedFlight],
+  max_steps: Int,
+) {
+  claim if explain(line, itinerary, max_steps) returns found { is_priced(found, itinerary.size) }
+  claim if explain_with_details(line, flights, max_steps) returns found {
+    is_priced(found, flights.size)
+  }
+
+  if explain(line, itinerary, max_steps) returns found { fair_readings_are_priced(found) }
+  if explain_with_details(line, flights, max_steps) returns found {
+    fair_readings_are_priced(found)
+  }
+}
+
+proof fn fair_readings_are_priced(found: Reading) {
+  require found.charged() == found.total.units
+  require found.pays_once_for_each_flight() and found.ends_no_fare_at_a_connection()
+  require every extra in found.surcharges { extra.flight < found.legs.size }
+  claim is_priced(found, found.legs.size)
+
+  price.fares_cover_real_flights(found)
+  prove price.is_priceable(found)
+}
+
+spec fn is_priced(found: Reading, flight_count: Int) -> Bool {
+  price_each_flight(found) returns prices
+    and prices.size == flight_count
+    and prices.sum(each => each.units) == found.total.units
+    and price.share_each_fare(prices, found)
 }

@@ -1,26 +1,99 @@
 // What each flight of a reading costs.
 
+part proofs/price
+
 import ./dialect { Amount, Money }
-import ./reading { Journey, Reading }
+import ./reading { Journey, Reading, Surcharge }
 
 // The reading isn't as `explain` returned it. An amount covers no flight or one that doesn't exist,
 // or the amounts don't add up to the total.
 pub data BadReading {}
 
+// Whether each fare is shared equally among its flights, as nearly as whole cents allow.
+pub spec fn share_each_fare(prices: [Amount], explained: Reading) -> Bool {
+  every journey in explained.journeys {
+    is_even_split(
+      journey.flights.map(flight => share_in(prices, explained, flight)),
+      journey.amount.units,
+    )
+  }
+}
+
+// What's left of a flight's price without all of its own surcharges, in cents.
+spec fn share_in(prices: [Amount], explained: Reading, flight: Int) -> Int {
+  (prices.get(flight)?.units else 0) - surcharges_on(explained.surcharges, flight)
+}
+
+spec fn surcharges_on(surcharges: [Surcharge], flight: Int) -> Int {
+  surcharges.sum(extra => if extra.flight == flight { extra.amount.units } else { 0 })
+}
+
+// The shares add up to the fare, each is less than a cent from its exact part, and none is more
+// than an earlier one. That leaves only one way to split it.
+spec fn is_even_split(shares: [Int], fare: Int) -> Bool {
+  shares.sum() == fare
+    and (every cents in shares { (cents - 1) * shares.size < fare < (cents + 1) * shares.size })
+    and every place in 1..shares.size { shares[place] <= shares[place - 1] }
+}
+
+// Every amount is for flights that exist, and the amounts add up to the total.
+pub spec fn is_priceable(explained: Reading) -> Bool {
+  explained.charged() == explained.total.units
+    and (every extra in explained.surcharges { extra.flight < explained.legs.size })
+    and every journey in explained.journeys {
+      journey.flights.size > 0 and every flight in journey.flights { flight < explained.legs.size }
+    }
+}
+
 pub fn by_flight(explained: Reading) -> List<Amount> fails BadReading {
+  claim succeeds == is_priceable(explained)
+  claim if succeeds { result.size == explained.legs.size }
+  claim if succeeds { result.sum(price => price.units) == explained.total.units }
+  claim if succeeds and explained.pays_once_for_each_flight() { share_each_fare(result, explained) }
+
   if not can_be_priced(explained) { fail BadReading {} }
 
   var prices = List<Amount>.filled(explained.legs.size, 0)
-  for journey in explained.journeys {
-    for place, flight in journey.flights { prices[flight] += share(journey, place) }
+  for at, journey in explained.journeys {
+    spec done = explained.journeys[..at]
+
+    invariant prices.size == explained.legs.size
+    invariant prices.sum(price => price.units) == done.sum(each => each.amount.units)
+    invariant every i, price in prices { price.units == fares_on(done, i) }
+
+    for place, flight in journey.flights {
+      invariant prices.size == explained.legs.size
+      invariant prices.sum(price => price.units)
+        == done.sum(each => each.amount.units) + first_shares(journey, place)
+      invariant every i, price in prices {
+        price.units == fares_on(done, i) + first_shares_on(journey, place, i)
+      }
+
+      prices[flight] += share(journey, place)
+    }
   }
 
-  for extra in explained.surcharges { prices[extra.flight] += extra.amount }
+  for at, extra in explained.surcharges {
+    spec done = explained.surcharges[..at]
+
+    invariant prices.size == explained.legs.size
+    invariant prices.sum(price => price.units)
+      == explained.journeys.sum(each => each.amount.units) + done.sum(each => each.amount.units)
+    invariant every i, price in prices {
+      price.units == fares_on(explained.journeys, i) + surcharges_on(done, i)
+    }
+
+    prices[extra.flight] += extra.amount
+  }
+
+  proof each_fare_is_shared(prices, explained)
   prices
 }
 
 // A caller in C can fill in a reading as it likes.
 fn can_be_priced(explained: Reading) -> Bool {
+  claim result == is_priceable(explained)
+
   flight_count = explained.legs.size
   fares = explained.journeys.sum(journey => i128(journey.amount.units))
   surcharges = explained.surcharges.sum(extra => i128(extra.amount.units))
@@ -36,6 +109,7 @@ fn can_be_priced(explained: Reading) -> Bool {
 // lose or invent cents, so those that are left over go to the earliest flights, one each.
 fn share(journey: Journey, place: Size) -> Amount {
   require place < journey.flights.size
+  claim result.units == share_at(journey, place)
 
   (cents, count) = (journey.amount.units, journey.flights.size)
   Money.units(cents / count + if place < cents % count { 1 } else { 0 })
