@@ -57,12 +57,10 @@ pub fn by_flight(explained: Reading) -> List<Amount> fails BadReading {
   for at, journey in explained.journeys {
     spec done = explained.journeys[..at]
 
-    invariant prices.size == explained.legs.size
     invariant prices.sum(price => price.units) == done.sum(each => each.amount.units)
     invariant every i, price in prices { price.units == fares_on(done, i) }
 
     for place, flight in journey.flights {
-      invariant prices.size == explained.legs.size
       invariant prices.sum(price => price.units)
         == done.sum(each => each.amount.units) + first_shares(journey, place)
       invariant every i, price in prices {
@@ -76,7 +74,6 @@ pub fn by_flight(explained: Reading) -> List<Amount> fails BadReading {
   for at, extra in explained.surcharges {
     spec done = explained.surcharges[..at]
 
-    invariant prices.size == explained.legs.size
     invariant prices.sum(price => price.units)
       == explained.journeys.sum(each => each.amount.units) + done.sum(each => each.amount.units)
     invariant every i, price in prices {

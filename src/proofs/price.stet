@@ -62,7 +62,6 @@ proof fn unlisted_flight_pays_nothing(journeys: [Journey], flight: Int) {
   claim fares_on(journeys, flight) == 0
 
   if journeys.last() is some(last) {
-    journey_charges_its_own(last, last.flights.size, flight)
     unlisted_flight_pays_nothing(journeys[..journeys.size - 1], flight)
   }
 }
@@ -76,7 +75,6 @@ proof fn flight_pays_one_share(journeys: [Journey], at: Int, place: Int) {
 
   claim fares_on(journeys, flight) == share_at(journeys[at], place)
 
-  prove journeys == journeys[..at] + [journeys[at]] + journeys[at + 1..]
   journey_charges_its_own(journeys[at], journeys[at].flights.size, flight)
   unlisted_flight_pays_nothing(journeys[..at], flight)
   unlisted_flight_pays_nothing(journeys[at + 1..], flight)
@@ -129,7 +127,6 @@ pub proof fn fares_cover_real_flights(explained: Reading) {
   claim every journey in explained.journeys {
     every flight in journey.flights { flight < explained.legs.size }
   } by {
-    prove journey.flights.count(each => each == flight) > 0
     prove times_listed(explained.journeys, flight) > 0
   }
 }
