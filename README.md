@@ -3,7 +3,8 @@
 A library for C that explains the fare calculation line of an air ticket. Give it the line and the
 itinerary. It tries every way to divide the line, and accepts the one whose cities follow the
 itinerary and whose amounts add up to the stated total. It says which flights each amount covers, and
-wraps the line for a receipt. It can also check the line against the booking's fare names and carriers.
+wraps the line for a receipt. It can also check the line against the booking's fare names and carriers,
+and give a price for each flight.
 
 ## Try it
 Build the library, and the small caller in hosts/c/explain.c:
@@ -113,6 +114,40 @@ In the C program above, this can take the place of `flights` and `result`:
 If no reading agrees, the line is read again to find what's at fault, about a dozen times for 1,000
 flights. Those steps count toward `max_steps` too.
 
+## A price for each flight
+A flight's price is its share of the fare that covers it, plus its own surcharges. A fare is shared
+equally among its flights, connections included. If it doesn't divide evenly, the cents left over go to
+its earliest flights, one each, so the prices always add up to the total. An overland gap gets no share,
+and a side trip's flights share only their own fares.
+
+With `--by-flight` as its first argument, the small caller prints a row for each flight, in place of
+those for fares and surcharges:
+
+```sh
+dist/explain --by-flight 32 LONBAX/PARAFX/ROMQ10.00AZATHY100.00USD110.00END LON-PAR PAR-ROM ROM-ATH
+```
+```text
+      33.34  flight BA LON-PAR
+      43.33  flight AF PAR-ROM
+      33.33  flight AZ ROM-ATH
+     110.00  total in USD
+
+LON BA X/PAR AF X/ROM Q10.00 AZ
+ATH Y 100.00 USD110.00 END
+```
+`fareline_price_each_flight` takes a reading from either call, and returns the prices in hundredths, in
+the itinerary's order. In the C program above, this can go before the reading is dropped:
+
+```c
+  fareline_Decimal2ListOrBadReading prices = fareline_price_each_flight(&result.ok);
+  if (prices.kind == fareline_Decimal2ListOrBadReading_ok) {
+    for (size_t i = 0; i < prices.ok.size; i++) printf("%lld\n", (long long)prices.ok.data[i]);  // 45000
+    fareline_drop_Decimal2List(&prices.ok);
+  }
+```
+It fails only for a reading that you've changed or made yourself, in which an amount covers no flight or
+one that doesn't exist, or the amounts don't add up to the total.
+
 ## The dialect
 A line is the first city, then any of the pieces below, and then the total.
 
@@ -159,12 +194,17 @@ total.
 - **A reading is fair.** Its amounts add up to its total, its flights are the itinerary's in order, each
   is in exactly one fare, no fare ends at a connection, and it shows a gap just where the itinerary has
   one.
+- **Every reading that `explain` returns has a price for each flight, and they add up to its total.**
+- **A price is a fair share plus the flight's own surcharges.** Take those surcharges off in full, and
+  what's left is less than a cent from the flight's exact part of the fare that covers it. A fare's
+  shares add up to just that fare, and none is more than an earlier one.
 - **A receipt divides no amount, code or fare name.** It has all the line's characters in order, and
   differs only in its spaces and line breaks. No row is wider than the paper. Paper is refused only if
   something between two spaces of the spaced line is wider, and the refusal gives the narrowest width
   that would do. The first two sentences are about a reading as `explain` returned it. A negative width
   counts as 0.
-- **`explain` and `wrap_for_receipt` always end, and never panic,** so long as memory lasts.
+- **`explain`, `price_each_flight` and `wrap_for_receipt` always end, and never panic,** so long as
+  memory lasts.
 - **`explain` takes at most `max_steps` steps,** and reports `too_complex` only when it needs one more.
   What counts as a step is up to the code, so this proves no limit on time or memory.
 - **A problem blames what's at fault.** `no_flights` is just for an empty itinerary, and `bad_flight`
@@ -178,8 +218,9 @@ total.
 
 The claims are in fareline.stet and proved.stet. They state the dialect apart from the code, in four
 files: src/syntax.stet for how pieces are written, src/rules.stet for their order, src/agreement.stet for
-when they agree with details, and src/meaning.stet for what a reading says about them. The proofs can't
-show that those match this page, or the backend. The longer proofs are in src/proofs/.
+when they agree with details, and src/meaning.stet for what a reading says about them. What makes a price
+fair is at the top of src/price.stet. The proofs can't show that those match this page, or the backend.
+The longer proofs are in src/proofs/.
 
 ## What's only tested
 - That a short ticket needs few steps, that the default settles a sample of tickets with up to 16 fares
@@ -196,4 +237,5 @@ show that those match this page, or the backend. The longer proofs are in src/pr
 
 As a check on the claims' dialect, generated lines, sound and damaged, are compared with a slow reader
 in tests/model.tests, which lists every division and gives every field of each reading. They're
-tried with no details, right ones and wrong ones.
+tried with no details, right ones and wrong ones. Prices are compared with its own, which deal out each
+fare a cent at a time.
