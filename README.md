@@ -177,15 +177,16 @@ receipt is never ambiguous.
 
 ## What's proved
 These hold for every line, itinerary and set of details, and what they say of `explain` goes for
-`explain_with_details` too. A division *passes* if the line spells its pieces and its total, the pieces
-follow the itinerary and the table above, they agree with any details, and their amounts add up to that
-total.
+`explain_with_details` too. A *division* is one way to cut the line into the pieces in the table above.
+It *passes* if it follows that table's rules and the itinerary, agrees with any details, and adds up to
+the stated total.
 
-- **A reading is never a guess.** One is returned only if exactly one division passes.
+- **A reading is never a guess.** One is returned only if exactly one division passes. A line with a
+  mistake in it can still pass, as "Fare names and carriers" shows.
 - **A line with one reading is explained, and a line with more is reported as `ambiguous`,** unless the
   itinerary or a detail is bad, or the steps run out. The two readings that come with `ambiguous` are of
   different divisions, which both pass.
-- **No reading contradicts a fare name or carrier that you gave,** including those two.
+- **No reading contradicts a fare name or carrier that you gave,** even one that comes with `ambiguous`.
 - **With no details, both calls give the same answer** at the same `max_steps`. Details that agree with
   the reading that you'd get without them give that same reading, unless one is bad or the steps run out.
 - **A reading says what its line does.** That covers which flights each fare and surcharge is for, the
@@ -194,27 +195,27 @@ total.
 - **A reading is fair.** Its amounts add up to its total, its flights are the itinerary's in order, each
   is in exactly one fare, no fare ends at a connection, and it shows a gap just where the itinerary has
   one.
-- **Every reading that `explain` returns has a price for each flight, and they add up to its total.**
+- **Every reading has a price for each flight, and the prices add up to its total.**
 - **A price is a fair share plus the flight's own surcharges.** Take those surcharges off in full, and
   what's left is less than a cent from the flight's exact part of the fare that covers it. A fare's
   shares add up to just that fare, and none is more than an earlier one.
 - **A receipt divides no amount, code or fare name.** It has all the line's characters in order, and
   differs only in its spaces and line breaks. No row is wider than the paper. Paper is refused only if
-  something between two spaces of the spaced line is wider, and the refusal gives the narrowest width
-  that would do. The first two sentences are about a reading as `explain` returned it. A negative width
-  counts as 0.
+  a word of the reading's `spaced_line` is wider, and the refusal gives the narrowest width that would
+  do. A negative width counts as 0.
 - **`explain`, `price_each_flight` and `wrap_for_receipt` always end, and never panic,** so long as
   memory lasts.
 - **`explain` takes at most `max_steps` steps,** and reports `too_complex` only when it needs one more.
-  What counts as a step is up to the code, so this proves no limit on time or memory.
-- **A problem blames what's at fault.** `no_flights` is just for an empty itinerary, and `bad_flight`
-  just for one with a bad code, and names the first such flight. `bad_detail` is the same for a bad
-  name or carrier in a good itinerary. `no_total` is only for a line that ends with no total.
-  `unreadable` is only for one that has a total but no division that follows the itinerary, and its
-  offset is inside the line, as far as any run of pieces gets, whatever the details are. `disagreement`
-  is only for one where such a division agrees up to the flight that it names, and none agrees with that
-  flight too. `wrong_total` is only for one where such a division agrees throughout, and gives the stated
-  total.
+  What counts as a step is up to the code. So this proves no limit on time or memory, nor that the
+  default is enough for your line.
+- **A problem blames what's at fault,** as the table under "Calling it" says. `bad_flight` and
+  `bad_detail` name the first bad flight. A line is `unreadable` only if no division follows the
+  itinerary, and the offset is the furthest that it can be read, whatever the details are.
+
+**The rules for prices, receipts and panics are about a reading as `explain` returned it.** If you change
+a reading or make your own, a flight that's in no fare, or is listed twice, can get an unfair price with
+no warning. A value outside its range in fareline.h, such as a negative index or amount, or text that
+isn't UTF-8, aborts the process, unless the call is inside `fareline_TRY` (see REVIEWS.md).
 
 The claims are in fareline.stet and proved.stet. They state the dialect apart from the code, in four
 files: src/syntax.stet for how pieces are written, src/rules.stet for their order, src/agreement.stet for
