@@ -1,7 +1,8 @@
 // Checks lines against a booking's fare names and carriers.
 
 import ../fareline {
-  BookedFlight, default_max_steps, explain, explain_with_details, wrap_for_receipt,
+  BookedFlight, default_max_steps, explain, explain_with_details, price_each_flight,
+  wrap_for_receipt,
 }
 import ../src/helpers { details, itinerary }
 import ../src/reading { Reading }
@@ -76,6 +77,44 @@ test "a line may be ambiguous although every name is given" {
     "LON BA NYC Q2 5.00 BA PAR Q25.00 BA LON Q2 100.00 USD130.00 END",
     "LON BA NYC Q25.00 BA PAR Q2 5.00 BA LON Q2 100.00 USD130.00 END",
   ]
+}
+
+test "a fare named Q is a fare if the booking gives that name, and otherwise a surcharge" {
+  (spaced, route) = ("LON BA NYC Q 300.00 BA LON Y 500.00 USD800.00 END", "LON-NYC-LON")
+  line = spaced.replace(" ", each(" ", ""))
+
+  named = explained(line, route, each("Q Y", "Q :"))
+  expect named.journeys.size == 2 and named.surcharges.is_empty()
+  expect price_each_flight(named) == [300.00, 500.00]
+  expect wrap_for_receipt(named, 60) == spaced
+
+  unnamed = explained(line, route, each(": :", "Y Y"))
+  expect unnamed.surcharges.size == 1 and price_each_flight(unnamed) == [550.00, 250.00]
+  expect explained(line, route, ": Q") fails :disagreement(1)
+}
+
+test "a fare named Q may follow a surcharge" {
+  line = "LONBANYCQ25.00Q300.00USD325.00END"
+  found = explained(line, "LON-NYC", "Q")
+  expect found.surcharges.map(extra => extra.amount) == [25.00]
+  expect found.journeys.map(journey => "{journey.fare_name} {journey.amount}") == ["Q 300.00"]
+  expect wrap_for_receipt(found, 60) == "LON BA NYC Q25.00 Q 300.00 USD325.00 END"
+  expect explained(line, "LON-NYC", ":") fails :wrong_total(325)
+}
+
+test "Q at a connection is a surcharge, though the flight is given that name" {
+  found = explained("LONBAX/PARQ10.00AFROMQ200.00USD210.00END", "LON-PAR-ROM", "Q Q")
+  expect found.journeys.map(journey => "{journey.fare_name} {journey.amount}") == ["Q 200.00"]
+  expect price_each_flight(found) == [110.00, 100.00]
+}
+
+test "a line is ambiguous if Q passes as a fare and as a surcharge, however it's spaced" {
+  both: List<Text> = [
+    "LON BA NYC Q 300.00 BA LON Q 500.00 USD800.00 END",
+    "LON BA NYC Q300.00 BA LON Q 500.00 USD800.00 END",
+  ]
+  line = both[each(0, 1)].replace(" ", each(" ", ""))
+  expect rivals(line, "LON-NYC-LON", "Q Q") == both
 }
 
 test "the first bad detail is reported after a bad itinerary, and before the line's faults" {
