@@ -71,19 +71,23 @@ spec fn Division.is_spelled_by(self, text: [u8]) -> Bool {
   syntax.spells_with_total(text, @pieces, @total)
 }
 
-// The line spells it, and its cities follow the itinerary.
-spec fn Division.fits(self, line: [u8], itinerary: [Flight]) -> Bool {
-  @is_spelled_by(line) and rules.follow(@pieces, itinerary)
+// The line spells it, it has no fare named Q unless that's allowed, and its cities follow the
+// itinerary.
+spec fn Division.fits(self, line: [u8], itinerary: [Flight], allows_q: Bool) -> Bool {
+  @is_spelled_by(line)
+    and syntax.are_allowed(@pieces, allows_q)
+    and rules.follow(@pieces, itinerary)
 }
 
 // It fits, and its amounts add up to its total.
-spec fn Division.passes(self, line: [u8], itinerary: [Flight]) -> Bool {
-  @fits(line, itinerary) and dialect.sum_of(@pieces) == @total.amount.units
+spec fn Division.passes(self, line: [u8], itinerary: [Flight], allows_q: Bool) -> Bool {
+  @fits(line, itinerary, allows_q) and dialect.sum_of(@pieces) == @total.amount.units
 }
 
 // It passes, and agrees with the booking's details too.
 spec fn Division.passes_with(self, line: [u8], booking: Booking) -> Bool {
-  @passes(line, booking.itinerary) and agreement.agree(@pieces, booking.details)
+  @passes(line, booking.itinerary, agreement.give_the_name_q(booking.details))
+    and agreement.agree(@pieces, booking.details)
 }
 
 spec fn Division.is_shown_by(self, found: Reading, itinerary: [Flight]) -> Bool {
@@ -133,10 +137,12 @@ export fn explain(line: [u8], itinerary: [Flight], max_steps: Int = default_max_
   // A reading is never a guess.
   claim if succeeds {
     any only: Division {
-      only.passes(line, itinerary)
+      only.passes(line, itinerary, allows_q: false)
         and only.is_shown_by(result, itinerary)
         and only.is_assembled_as(result, itinerary)
-        and every other: Division { other == only or not other.passes(line, itinerary) }
+        and every other: Division {
+          other == only or not other.passes(line, itinerary, allows_q: false)
+        }
     }
   }
 
@@ -145,8 +151,8 @@ export fn explain(line: [u8], itinerary: [Flight], max_steps: Int = default_max_
     any first: Division {
       any second: Division {
         first != second
-          and first.passes(line, itinerary)
-          and second.passes(line, itinerary)
+          and first.passes(line, itinerary, allows_q: false)
+          and second.passes(line, itinerary, allows_q: false)
           and first.is_shown_by(rivals.first, itinerary)
           and second.is_shown_by(rivals.second, itinerary)
       }
@@ -155,7 +161,7 @@ export fn explain(line: [u8], itinerary: [Flight], max_steps: Int = default_max_
 
   // Nor is a line refused if it has a reading, unless the steps run out or the itinerary is bad.
   claim if fails :no_total or fails :unreadable(_) or fails :wrong_total(_) {
-    every division: Division { not division.passes(line, itinerary) }
+    every division: Division { not division.passes(line, itinerary, allows_q: false) }
   }
 
   // A problem blames what's really at fault.
@@ -168,7 +174,8 @@ export fn explain(line: [u8], itinerary: [Flight], max_steps: Int = default_max_
   }
 
   claim if fails :unreadable(at) {
-    at < line.size and every division: Division { not division.fits(line, itinerary) }
+    at < line.size
+      and every division: Division { not division.fits(line, itinerary, allows_q: false) }
   }
 
   claim if fails :unreadable(at) {
@@ -179,7 +186,7 @@ export fn explain(line: [u8], itinerary: [Flight], max_steps: Int = default_max_
 
   claim if fails :wrong_total(stated) {
     any division: Division {
-      division.fits(line, itinerary) and division.total.amount == stated
+      division.fits(line, itinerary, allows_q: false) and division.total.amount == stated
     }
   }
 
@@ -206,6 +213,8 @@ export fn explain_with_details(
     itinerary: flights.map(booked => booked.flight),
     details: flights.map(booked => booked.details),
   }
+
+  spec allows_q = agreement.give_the_name_q(booking.details)
 
   // A reading is never a guess.
   claim if succeeds {
@@ -250,7 +259,8 @@ export fn explain_with_details(
   }
 
   claim if fails :unreadable(at) {
-    at < line.size and every division: Division { not division.fits(line, booking.itinerary) }
+    at < line.size
+      and every division: Division { not division.fits(line, booking.itinerary, allows_q) }
   }
 
   claim if fails :unreadable(at) {
@@ -262,21 +272,21 @@ export fn explain_with_details(
   // Some division agrees up to the flight that's blamed, and none agrees with that flight too.
   claim if fails :disagreement(index) {
     index < flights.size and any division: Division {
-      division.fits(line, booking.itinerary)
+      division.fits(line, booking.itinerary, allows_q)
         and agreement.agree(division.pieces, booking.details[..index])
     }
   }
 
   claim if fails :disagreement(index) {
     every division: Division {
-      not (division.fits(line, booking.itinerary)
+      not (division.fits(line, booking.itinerary, allows_q)
         and agreement.agree(division.pieces, booking.details[..index + 1]))
     }
   }
 
   claim if fails :wrong_total(stated) {
     any division: Division {
-      division.fits(line, booking.itinerary)
+      division.fits(line, booking.itinerary, allows_q)
         and agreement.agree(division.pieces, booking.details)
         and division.total.amount == stated
     }

@@ -60,6 +60,11 @@ pub spec fn name_of(flight: Int, details: [Details]) -> [u8] {
   if details.get(flight) is some(given) { given.fare_name } else { [] }
 }
 
+// If any flight is given that name, a fare may have it anywhere in the line.
+pub spec fn give_the_name_q(details: [Details]) -> Bool {
+  any given in details { given.fare_name == "Q" }
+}
+
 pub spec fn are_blank(details: [Details]) -> Bool {
   every given in details { given.fare_name.size == 0 and has_no_carriers(given) }
 }

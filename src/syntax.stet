@@ -54,8 +54,16 @@ pub spec fn is_carrier(code: [u8; 2]) -> Bool {
 }
 
 pub spec fn is_fare_name(name: [u8]) -> Bool {
-  name.size == 0
-    or (name.size <= 8 and is_capital(name[0]) and is_alphanumeric(name) and name != "Q")
+  name.size == 0 or (name.size <= 8 and is_capital(name[0]) and is_alphanumeric(name))
+}
+
+// A fare named Q has the same words as a surcharge, and only some calls allow one.
+pub spec fn is_allowed(piece: Piece, allows_q: Bool) -> Bool {
+  allows_q or not (piece is :fare(fare) and fare.name.bytes == "Q")
+}
+
+pub spec fn are_allowed(pieces: [Piece], allows_q: Bool) -> Bool {
+  every piece in pieces { is_allowed(piece, allows_q) }
 }
 
 pub spec fn after_spaces(text: [u8]) -> [u8] { text.trim_start_chars(spaces) }

@@ -13,13 +13,20 @@ import ./model { decimal }
 const cities: List<Text> = ["LAX", "QQQ", "END"]
 const carriers: List<Text> = ["AA", "Q2", "9W", "XQ"]
 const names: List<Text> = ["", "Y", "Y1", "Y1", "Q1", "AAQQQ", "Q2LAXQ"]
+const names_with_q: List<Text> = ["", "Y", "Q", "Q", "Q", "Q1"]
 const currencies: List<Text> = ["USD", "NUC", "END"]
 const spaces: List<Text> = [" ", "  ", "\n", "\r\n", "\t"]
 const amounts: List<Int> = [0, 150, 1150, 1150, 1000]
 const strays: List<Text> = ["(", ")", "X/", "//LAX", "/-QQQ", "Q1.00", "1.00", "AALAX", "0", "."]
 
 // A line without its total, as the parts that may have spaces between them.
-type Ticket { parts: List<Text>, flights: List<(Text, Text)> = [], here: Text, cents: Int = 0 }
+type Ticket {
+  parts: List<Text>,
+  flights: List<(Text, Text)> = [],
+  here: Text,
+  cents: Int = 0,
+  fare_names: List<Text> = names,
+}
 
 fn pick<T: Copy>(edit rng: Rng, items: [T]) -> T { items[rng.below(items.size)] }
 
@@ -52,20 +59,20 @@ fn Ticket.maybe_side_trip(edit self, edit rng: Rng) {
   @parts.push("(")
   if rng.chance(0.2) {
     @fly(edit rng, pick(edit rng, cities), false)
-    @charge(edit rng, pick(edit rng, names))
+    @charge(edit rng, pick(edit rng, @fare_names))
   }
 
   is_under_way = rng.chance(0.5)
   if is_under_way { @fly(edit rng, pick(edit rng, cities), true) }
   @maybe_cross(edit rng, if is_under_way { "//" } else { "/-" })
   @fly(edit rng, fork, false)
-  @charge(edit rng, pick(edit rng, names))
+  @charge(edit rng, pick(edit rng, @fare_names))
   @parts.push(")")
 }
 
-fn make_ticket(edit rng: Rng) -> Ticket {
+fn make_ticket(edit rng: Rng, fare_names: [Text] = names) -> Ticket {
   origin = pick(edit rng, cities)
-  var ticket = Ticket { parts: [origin], here: origin }
+  var ticket = Ticket { parts: [origin], here: origin, fare_names }
   for journey in 0..rng.between(1, 2) {
     if journey > 0 { ticket.maybe_cross(edit rng, "/-") }
     if rng.chance(0.5) {
@@ -76,7 +83,7 @@ fn make_ticket(edit rng: Rng) -> Ticket {
 
     ticket.fly(edit rng, pick(edit rng, cities), false)
     ticket.maybe_side_trip(edit rng)
-    ticket.charge(edit rng, pick(edit rng, names))
+    ticket.charge(edit rng, pick(edit rng, fare_names))
     ticket.maybe_side_trip(edit rng)
   }
 
@@ -140,11 +147,11 @@ test "it agrees with the model, on sound lines and damaged ones" (seed: Int) {
 }
 
 // Most of the details are those of one reading. Some are another's, or made up, or left out.
-fn make_details(edit rng: Rng, readings: [Reading], flight_count: Int) -> List<Details> {
-  var details = List.filled(flight_count, Details {})
+fn make_details(edit rng: Rng, readings: [Reading], ticket: Ticket) -> List<Details> {
+  var details = List.filled(ticket.flights.size, Details {})
   usual = rng.below(max(readings.size, 1))
-  for flight in 0..flight_count {
-    var name = names[rng.below(names.size)].bytes
+  for flight in 0..details.size {
+    var name = ticket.fare_names[rng.below(ticket.fare_names.size)].bytes
     (code, other) = (pick(edit rng, carriers), pick(edit rng, carriers))
     var carrier = [code[0], code[1]]
     if not readings.is_empty() and rng.chance(0.85) {
@@ -168,18 +175,25 @@ fn make_details(edit rng: Rng, readings: [Reading], flight_count: Int) -> List<D
   details
 }
 
+fn book(flights: [Flight], details: [Details]) -> List<BookedFlight> {
+  List.filled_by(flights.size, i => BookedFlight { flight: flights[i], details: details[i] })
+}
+
 test "it agrees with the model, with right details and wrong ones" (seed: Int) {
   set_time_limit(120s)
   var rng = random.new(seed)
-  var ticket = make_ticket(edit rng)
+  var ticket = make_ticket(edit rng, each(names, names_with_q))
   if rng.chance(0.2) { ticket.damage(edit rng) }
   body = ticket.cramped(edit rng)
-  (readings, flights) = (model.readings(body, "USD", ticket.flights), ticket.itinerary())
+  flights = ticket.itinerary()
+  all = model.readings(body, "USD", ticket.flights, is_q_given: ticket.fare_names.has("Q"))
+  without_q = all.filter(each => each.journeys.all(journey => journey.fare_name != "Q"))
 
   for _ in 0..8 {
-    details = make_details(edit rng, readings, flights.size)
-    booked =
-      List.filled_by(flights.size, i => BookedFlight { flight: flights[i], details: details[i] })
+    details = make_details(edit rng, all, ticket)
+    booked = book(flights, details)
+    is_q_given = details.any(given => given.fare_name == "Q")
+    readings = if is_q_given { all } else { without_q }
     agreeing = readings.filter(each => model.agrees(each, details))
 
     for total in Set.of(agreeing.first_items(8).map(each => each.total.units) + [ticket.cents, 1]) {
@@ -189,7 +203,7 @@ test "it agrees with the model, with right details and wrong ones" (seed: Int) {
         match problem {
           :unreadable(at) => {
             expect readings.is_empty()
-            expect explain(line, flights) fails :unreadable(at)
+            if not is_q_given { expect explain(line, flights) fails :unreadable(at) }
           }
           :disagreement(flight) => {
             expect not readings.is_empty() and model.disagreement(readings, details) == flight
@@ -206,6 +220,7 @@ test "it agrees with the model, with right details and wrong ones" (seed: Int) {
       }
 
       expect passing == [found]
+      expect explain_with_details(wrap_for_receipt(found, 23), booked) == found
     }
   }
 }

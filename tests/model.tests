@@ -12,10 +12,15 @@ data Token { kind: Kind, city: Text = "", name: Text = "", cents: Int = 0 }
 data Division { tokens: List<Token> = [], rest: Text }
 
 // Returns every reading of a line, without its total, that follows the itinerary. Each has the
-// total that its own amounts come to.
-pub fn readings(body: Str, currency: Str, flights: [(Text, Text)]) -> List<Reading> {
+// total that its own amounts come to. A fare may be named Q only if some flight is given that name.
+pub fn readings(
+  body: Str,
+  currency: Str,
+  flights: [(Text, Text)],
+  is_q_given: Bool = false,
+) -> List<Reading> {
   (origin, rest) = city_at(body.trim()) else return []
-  divisions(rest)
+  divisions(rest, is_q_given)
     .filter(tokens => follows(origin, tokens, flights) and is_well_formed(tokens))
     .map(tokens => reading_of(origin, tokens, currency, flights))
 }
@@ -88,7 +93,7 @@ fn amount_at(text: Str) -> (Int, Str)? {
 }
 
 // Tries each prefix of the text as a carrier, a mark and a fare's name.
-fn first_tokens(text: Str) -> List<(Token, Text)> {
+fn first_tokens(text: Str, is_q_given: Bool) -> List<(Token, Text)> {
   var found = List<(Token, Text)>()
   for size in 0..=8 {
     (word, rest) = cut(text, size) else continue
@@ -109,9 +114,9 @@ fn first_tokens(text: Str) -> List<(Token, Text)> {
     }
 
     (cents, after) = amount_at(rest) else continue
-    if word == "Q" {
-      found.push((Token { kind: :surcharge, cents }, after))
-    } else if size == 0 or (is_letter(word[0]) and is_alphanumeric(word)) {
+    if word == "Q" { found.push((Token { kind: :surcharge, cents }, after)) }
+    if word == "Q" and not is_q_given { continue }
+    if size == 0 or (is_letter(word[0]) and is_alphanumeric(word)) {
       found.push((Token { kind: :fare, name: word, cents }, after))
     }
   }
@@ -119,11 +124,11 @@ fn first_tokens(text: Str) -> List<(Token, Text)> {
   found
 }
 
-fn divisions(text: Str) -> List<List<Token>> {
+fn divisions(text: Str, is_q_given: Bool) -> List<List<Token>> {
   var whole = List<List<Token>>(), partial: List<Division> = [Division { rest: text }]
   while partial.pop() is some(division) {
     if division.rest.is_empty() { whole.push(division.tokens) }
-    for (token, rest) in first_tokens(division.rest) {
+    for (token, rest) in first_tokens(division.rest, is_q_given) {
       partial.push(Division { tokens: division.tokens + [token], rest })
     }
   }
