@@ -1,10 +1,7 @@
 # Notes
 
 ## Open questions
-- **Who should get a fare's odd cents?** A fare is to be "shared equally, rounded to the cent". But 100.00
-  over three flights would then be three times 33.33, and the prices would miss the total, against rule 1.
-  So where a fare doesn't divide evenly, its earliest flights pay a cent more than the rest: 33.34, 33.33
-  and 33.33. Would the owner rather have other flights pay them?
+None.
 
 ## Rules that must always hold
 1. The amounts that I'm shown add up to the stated total, to the cent, whether by fare or by flight.
