@@ -10,12 +10,13 @@ None.
    fare ends at a connection.
 4. I'm never shown a guess: a line is explained just when exactly one reading passes, and is ambiguous
    just when more do, unless my itinerary or details are bad or the steps run out. A reading passes if it
-   follows my itinerary, agrees with my details and adds up to the total.
+   follows my itinerary, agrees with my details and adds up to the total. Readings with fares named Q
+   count just when I give some flight that name.
 5. My receipt never divides an amount or a city code, loses nothing, and fits the paper.
 6. No line, itinerary or detail, however garbled, crashes or hangs the booking backend.
 7. I'm never shown a reading that contradicts a fare name or carrier that I gave.
 8. Giving no details gets me the answer of `explain`, which takes none. Giving details that agree with
-   its reading gets me that same reading, unless the steps run out.
+   its reading gets me that same reading, unless I give the name Q or the steps run out.
 9. My flight's share is less than a cent away from its exact part of the fare that covers it.
 10. A surcharge goes in full to the flight that it covers, and to no other.
 
@@ -35,6 +36,8 @@ None.
   if the route goes on overland too, as in `BKK (TG HKT 1.00 /-BKK) //SIN`, or ends there.
 - A line that reaches the caller's limit on steps is too complex, even if one reading had been found, or
   it was already known that none agrees.
+- If any flight is given the name Q, fares named Q also count in finding which flight disagrees, even an
+  earlier one.
 - A flight's two carriers count alike. Either may be left out, and they may be the same.
 - The small caller measures a carrier in bytes, as it does a city. An empty one beside a comma, as in
   `LON-NYC:Y:BA,`, is bad usage.

@@ -114,6 +114,16 @@ In the C program above, this can take the place of `flights` and `result`:
 If no reading agrees, the line is read again to find what's at fault, about a dozen times for 1,000
 flights. Those steps count toward `max_steps` too.
 
+### Fares named Q
+**A fare named Q is taken for a surcharge unless the booking gives that name.** The two are spelled alike,
+and spaces don't tell them apart. So `LON BA NYC Q 300.00 BA LON Y 500.00 USD800.00 END` prices its
+flights at 550.00 and 250.00 with `LON-NYC NYC-LON`, and at 300.00 and 500.00 with `LON-NYC:Q NYC-LON`.
+
+If any flight is given the name Q, it's a fare name like any other, anywhere in the line, and Q with an
+amount may still be a surcharge. The details and the total decide, and if two readings pass, the line is
+ambiguous. A receipt writes the fare as `Q 300.00` and the surcharge as `Q300.00`, and has to be read
+back with the same details.
+
 ## A price for each flight
 A flight's price is its share of the fare that covers it, plus its own surcharges. A fare is shared
 equally among its flights, connections included. If it doesn't divide evenly, the cents left over go to
@@ -164,7 +174,8 @@ A line is the first city, then any of the pieces below, and then the total.
 
 - A city or a currency is three capital letters. A carrier is two capitals or digits, but not two
   digits.
-- A fare's name is a capital and up to seven more capitals or digits, but not `Q` alone.
+- A fare's name is a capital and up to seven more capitals or digits. It's `Q` alone only if some
+  flight is given that name.
 - An amount has two decimals, no sign and no leading zero (`0.50` is fine), and its hundredths fit in
   an `int64_t`.
 - Spaces, tabs, form feeds and line breaks are optional, and may go anywhere but inside a code, a name,
@@ -173,7 +184,7 @@ A line is the first city, then any of the pieces below, and then the total.
 So `Y26450.00` may be 450.00 under the name Y26, or 6450.00 under Y2, and `Q25.00` may be a surcharge
 or a fare of 5.00 named Q2. The total decides. It can't when two such choices cancel out, as in
 `LONBANYCY1375.00BALONY1375.00USD1750.00END`, and that gets likelier with each fare. The line on a
-receipt is never ambiguous.
+receipt is never ambiguous, given the details that explained it.
 
 ## What's proved
 These hold for every line, itinerary and set of details, and what they say of `explain` goes for
@@ -188,7 +199,8 @@ the stated total.
   different divisions, which both pass.
 - **No reading contradicts a fare name or carrier that you gave,** even one that comes with `ambiguous`.
 - **With no details, both calls give the same answer** at the same `max_steps`. Details that agree with
-  the reading that you'd get without them give that same reading, unless one is bad or the steps run out.
+  the reading that you'd get without them give that same reading, unless one is bad or is the name Q, or
+  the steps run out.
 - **A reading says what its line does.** That covers which flights each fare and surcharge is for, the
   amounts and fare names, each journey's ends and whether it's a side trip, the carriers, connections
   and gaps, the currency and the total.
@@ -210,7 +222,8 @@ the stated total.
   default is enough for your line.
 - **A problem blames what's at fault,** as the table under "Calling it" says. `bad_flight` and
   `bad_detail` name the first bad flight. A line is `unreadable` only if no division follows the
-  itinerary, and the offset is the furthest that it can be read, whatever the details are.
+  itinerary, and the offset is the furthest that it can be read. Details make no difference to either,
+  except by allowing fares named Q.
 
 **The rules for prices, receipts and panics are about a reading as `explain` returned it.** If you change
 a reading or make your own, a flight that's in no fare, or is listed twice, can get an unfair price with
@@ -238,5 +251,5 @@ The longer proofs are in src/proofs/.
 
 As a check on the claims' dialect, generated lines, sound and damaged, are compared with a slow reader
 in tests/model.tests, which lists every division and gives every field of each reading. They're
-tried with no details, right ones and wrong ones. Prices are compared with its own, which deal out each
-fare a cent at a time.
+tried with no details, right ones and wrong ones, and with fares named Q. Prices are compared with its
+own, which deal out each fare a cent at a time.

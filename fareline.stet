@@ -180,7 +180,8 @@ export fn explain(line: [u8], itinerary: [Flight], max_steps: Int = default_max_
 
   claim if fails :unreadable(at) {
     any cut in 0..=line.size {
-      syntax.has_total_at(line, cut) and lattice.is_furthest(at, line[..cut], itinerary)
+      syntax.has_total_at(line, cut)
+        and lattice.is_furthest(at, line[..cut], itinerary, allows_q: false)
     }
   }
 
@@ -200,7 +201,8 @@ export fn explain(line: [u8], itinerary: [Flight], max_steps: Int = default_max_
 
 // This is `explain`, but a reading also has to agree with the fare names and carriers that are
 // given. If none does, the line is read again about log2(flights) times to find the flight at
-// fault, and those steps count toward `max_steps` too.
+// fault, and those steps count toward `max_steps` too. A fare named Q is taken for a surcharge
+// unless some flight is given that name.
 export fn explain_with_details(
   line: [u8],
   flights: [BookedFlight],
@@ -209,11 +211,8 @@ export fn explain_with_details(
   claim terminates
   claim never panics
 
-  spec booking = Booking {
-    itinerary: flights.map(booked => booked.flight),
-    details: flights.map(booked => booked.details),
-  }
-
+  spec booking =
+    Booking(flights.map(booked => booked.flight), flights.map(booked => booked.details))
   spec allows_q = agreement.give_the_name_q(booking.details)
 
   // A reading is never a guess.
@@ -265,7 +264,8 @@ export fn explain_with_details(
 
   claim if fails :unreadable(at) {
     any cut in 0..=line.size {
-      syntax.has_total_at(line, cut) and lattice.is_furthest(at, line[..cut], booking.itinerary)
+      syntax.has_total_at(line, cut)
+        and lattice.is_furthest(at, line[..cut], booking.itinerary, allows_q)
     }
   }
 
@@ -317,7 +317,7 @@ export fn explain_with_details(
   var budget = Budget(max_steps)
   divisions = {
     search.matching_divisions(
-      blame.lattice_or_fault(body, Booking { itinerary, details }, edit budget),
+      blame.lattice_or_fault(body, Booking(itinerary, details), edit budget),
       total.amount.units,
       edit budget,
     )

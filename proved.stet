@@ -48,8 +48,8 @@ pub proof fn no_details_change_nothing(line: [u8], flights: [BookedFlight], max_
   prove itinerary.map(flight => BookedFlight { flight }) == flights
 }
 
-// Valid details that agree with the reading of `explain` give that same reading, unless the steps
-// run out.
+// Valid details that agree with the reading of `explain` give that same reading, unless they give
+// the name Q or the steps run out.
 pub proof fn agreeing_details_keep_the_reading(
   line: [u8],
   flights: [BookedFlight],
@@ -61,7 +61,7 @@ pub proof fn agreeing_details_keep_the_reading(
   spec details = flights.map(booked => booked.details)
 
   require if explain(line, itinerary, max_steps) returns plain { plain == found } else { false }
-  require found.agrees_with(details)
+  require found.agrees_with(details), not agreement.give_the_name_q(details)
 
   claim if explain_with_details(line, flights, other_max_steps) returns checked { checked == found }
   claim if explain_with_details(line, flights, other_max_steps) fails problem {

@@ -17,7 +17,7 @@ pub spec fn has_division(body: [u8], booking: Booking, count: Int) -> Bool {
 }
 
 // This is `lattice.build`, except that it's only `Stuck` if no division follows the itinerary, and
-// then at an offset that the details don't affect. A sound line is read just once.
+// then at an offset that the details only affect by `allows_q`. A sound line is read just once.
 pub fn lattice_or_fault(body: [u8], booking: Booking, edit budget: Budget) -> Lattice {
   require not booking.itinerary.is_empty()
   claim if fails OutOfSteps(_) {
@@ -43,7 +43,7 @@ pub fn lattice_or_fault(body: [u8], booking: Booking, edit budget: Budget) -> La
   claim if fails Stuck(stuck) {
     stuck.at <= body.size
       and not has_division(body, booking, 0)
-      and lattice.is_furthest(stuck.at, body, booking.itinerary)
+      and lattice.is_furthest(stuck.at, body, booking.itinerary, booking.allows_q)
   }
 
   claim if fails Disagreement(fault) {

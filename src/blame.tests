@@ -2,11 +2,7 @@ import ./helpers { details, itinerary }
 
 fn lattice_of(body: Str, route: Str, given: Str, max_steps: Int = 1000) -> Lattice {
   var budget = Budget(max_steps)
-  lattice_or_fault(
-    body,
-    Booking { itinerary: itinerary(route), details: details(given) },
-    edit budget,
-  )
+  lattice_or_fault(body, Booking(itinerary(route), details(given)), edit budget)
 }
 
 test "the flight at fault is found wherever it is" {
@@ -36,6 +32,15 @@ test "the division that agrees for longest decides which flight is blamed" {
 test "details don't move the offset at which a line is unreadable" {
   given = each(":", "Y:BA", "J", ":AA")
   expect lattice_of("LON BA NYC Y 1.00 ?", "LON-NYC", given) fails Stuck { at: 18 }
+}
+
+test "a later flight's name Q still allows such a fare while the fault is sought" {
+  // A surcharge can't end a journey, so this line needs its fare named Q.
+  (body, route) = ("LON BA NYC Q 1.00 /-BOS BA LON Y 1.00", "LON-NYC BOS-LON")
+  expect lattice_of(body, route, ": Y") fails Stuck { at: 18 }
+  expect lattice_of(body, route, ": Q") fails Disagreement { flight: 1 }
+  expect lattice_of(body, route, "J Q") fails Disagreement { flight: 0 }
+  expect lattice_of("{body} ?", route, "J Q") fails Stuck { at: 38 }
 }
 
 test "a line is read again only if it's refused and has details, and that takes steps" {

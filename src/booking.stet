@@ -21,10 +21,20 @@ pub fn Details.is_valid(self) -> Bool {
 fn Details.has_carriers(self) -> Bool { @carriers[0] is not none or @carriers[1] is not none }
 
 // The details are those of the itinerary's first flights. Nothing is known of any later ones.
-pub data Booking { itinerary: [Flight], details: [Details] = [] }
+pub type Booking {
+  pub readonly itinerary: [Flight],
+  pub readonly details: [Details],
+  // Whether a fare may be named Q. All the call's details decide that, even those that
+  // `with_first_details` leaves out, so that fewer details never allow fewer divisions.
+  pub readonly allows_q: Bool,
+}
+
+pub fn Booking.new(itinerary: [Flight], details: [Details]) -> Booking {
+  Booking { itinerary, details, allows_q: details.any(given => given.fare_name == "Q") }
+}
 
 pub fn Booking.with_first_details(self, count: Size) -> Booking {
-  Booking { itinerary: @itinerary, details: @details.first_items(count) }
+  Booking { ..self, details: @details.first_items(count) }
 }
 
 // A standing is hashed at every step, and optional indexes would slow down lines with no details.

@@ -2,7 +2,7 @@ import ./helpers { itinerary, pieces }
 
 fn agrees(line: Str, route: Str, given: Str) -> Bool {
   (flights, details) = (itinerary(route), helpers.details(given))
-  booking = Booking { itinerary: flights, details }
+  booking = Booking(flights, details)
   var standing = Standing.start()
   for piece in pieces(line) { standing = standing.after(piece, booking) else return false }
   standing.progress.is_complete(flights)
@@ -40,7 +40,7 @@ test "a side trip's flights answer to their own fares" {
 }
 
 test "a detail is valid just if the dialect allows it" {
-  expect helpers.details(each(":", "Y", "Q2", "ABCDEFG8", "Y:9W,U2"))[0].is_valid()
-  expect not helpers.details(each("Q", "y", "2Y", "Y/", "ABCDEFGHI"))[0].is_valid()
+  expect helpers.details(each(":", "Y", "Q", "Q2", "ABCDEFG8", "Y:9W,U2"))[0].is_valid()
+  expect not helpers.details(each("y", "2Y", "Y/", "ABCDEFGHI"))[0].is_valid()
   expect not helpers.details(each(":12", ":ba", "Y:BA,B-", ":,12"))[0].is_valid()
 }

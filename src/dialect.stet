@@ -53,14 +53,15 @@ pub fn Piece.amount(self) -> Amount {
 pub spec fn sum_of(pieces: [Piece]) -> Int { pieces.sum(piece => piece.amount().units) }
 
 // Whether these are the pieces that the text may begin with, all of them and once each.
-pub spec fn are_candidates(found: [Candidate], text: [u8]) -> Bool {
+pub spec fn are_candidates(found: [Candidate], text: [u8], allows_q: Bool) -> Bool {
   (every each in found { is_at_start(each, text) }) and every piece: Piece {
-    found.count(each => each.piece == piece) == if after_piece(text, piece) is none { 0 } else { 1 }
+    found.count(each => each.piece == piece) == if may_begin(text, piece, allows_q) { 1 } else { 0 }
   }
 }
 
-pub fn candidates(text: [u8]) -> List<Candidate> {
-  claim are_candidates(result, text)
+// A fare named Q is spelled just like a surcharge, so it's only read if `allows_q`.
+pub fn candidates(text: [u8], allows_q: Bool) -> List<Candidate> {
+  claim are_candidates(result, text, allows_q)
 
   var found = List<Candidate>()
   if read_code(text) is some((city, rest)) { found.push(Candidate { piece: :origin(city), rest }) }
@@ -74,9 +75,10 @@ pub fn candidates(text: [u8]) -> List<Candidate> {
     invariant every piece: Piece {
       is_to_come = piece is :fare(fare) and fare.name.size >= name_size
       found.count(each => each.piece == piece)
-        == if is_to_come or after_piece(text, piece) is none { 0 } else { 1 }
+        == if is_to_come or not may_begin(text, piece, allows_q) { 0 } else { 1 }
     }
 
+    if name_size == 1 and text.starts_with("Q") and not allows_q { continue }
     if read_fare(text, name_size) is some(fare) { found.push(fare) }
   }
 
@@ -126,6 +128,10 @@ pub fn is_carrier(code: Carrier) -> Bool { code.all(is_capital_or_digit) and cod
 fn is_capital(byte: u8) -> Bool { byte is 'A'..='Z' }
 
 fn is_capital_or_digit(byte: u8) -> Bool { is_capital(byte) or byte.is_digit() }
+
+spec fn may_begin(text: [u8], piece: Piece, allows_q: Bool) -> Bool {
+  after_piece(text, piece) is not none and syntax.is_allowed(piece, allows_q)
+}
 
 spec fn is_at_start(found: Candidate, text: [u8]) -> Bool {
   after_piece(text, found.piece) == found.rest
@@ -248,9 +254,9 @@ fn read_fare(text: [u8], name_size: Size) -> Candidate? {
   Candidate { piece: :fare(Fare { name: try name.utf8(), amount }), rest }
 }
 
-// A fare needn't have a name. It can't be named Q, or it would be spelled just like a surcharge.
+// A fare needn't have a name.
 pub fn is_fare_name(name: [u8]) -> Bool {
   first = name.first() else return true
   if name.size > max_fare_name_size { return false }
-  is_capital(first) and name.all(is_capital_or_digit) and name != "Q"
+  is_capital(first) and name.all(is_capital_or_digit)
 }

@@ -1,11 +1,13 @@
 fn fares(text: Str) -> List<Text> {
-  candidates(text).filter_map(candidate => {
+  candidates(text, allows_q: false).filter_map(candidate => {
     :fare(fare) = candidate.piece else return none
     "{fare.name} {fare.amount}"
   })
 }
 
-fn pieces(text: Str) -> List<Piece> { candidates(text).map(candidate => candidate.piece) }
+fn pieces(text: Str, allows_q: Bool = false) -> List<Piece> {
+  candidates(text, allows_q).map(candidate => candidate.piece)
+}
 
 const nyc: City = ['N', 'Y', 'C']
 
@@ -32,6 +34,11 @@ test "a fare's name begins with a letter, and has at most eight characters" {
 test "Q is a surcharge, but may also begin a fare's name" {
   expect pieces("Q 25.00") == [:surcharge(25)]
   expect pieces("Q25.00") == [:surcharge(25), :fare(Fare { name: "Q2", amount: 5 })]
+}
+
+test "Q may be a fare's whole name too, where that's allowed" {
+  expect pieces(each("Q 5.00", "Q5.00"), allows_q: true)
+    == [:surcharge(5), :fare(Fare { name: "Q", amount: 5 })]
 }
 
 test "flights, gaps and brackets" {

@@ -36,7 +36,8 @@ pub fn details(text: Str) -> List<Details> {
 // Reads pieces that have commas between them, as in "LON, BA NYC, Y 1.00".
 pub fn pieces(text: Str) -> List<Piece> {
   text.split(',').map(part => {
-    whole = dialect.candidates(part.trim()).filter(candidate => candidate.rest.is_empty())
+    whole = dialect.candidates(part.trim(), allows_q: false)
+      .filter(candidate => candidate.rest.is_empty())
     (whole.first() else panic("{part} isn't a piece")).piece
   })
 }

@@ -56,23 +56,27 @@ pub spec fn Lattice.times_held(self, pieces: [Piece]) -> Int { @ways(@nodes.size
 
 pub spec fn is_division(pieces: [Piece], body: [u8], booking: Booking) -> Bool {
   syntax.spells(body, pieces)
+    and syntax.are_allowed(pieces, booking.allows_q)
     and rules.follow(pieces, booking.itinerary)
     and agreement.agree(pieces, booking.details)
 }
 
 // The offset after these pieces, if the body begins with them and the rules allow that.
-spec fn offset_after(pieces: [Piece], body: [u8], itinerary: [Flight]) -> Int? {
-  if not syntax.are_valid(pieces) or not rules.may_begin_line(pieces, itinerary) { return none }
+spec fn offset_after(pieces: [Piece], body: [u8], itinerary: [Flight], allows_q: Bool) -> Int? {
+  if not syntax.are_valid(pieces) or not syntax.are_allowed(pieces, allows_q) { return none }
+  if not rules.may_begin_line(pieces, itinerary) { return none }
   rest = try syntax.after_words(syntax.after_spaces(body), syntax.words_of_all(pieces))
   body.size - rest.size
 }
 
 // Whether the body can be read up to this offset, and no further.
-pub spec fn is_furthest(at: Int, body: [u8], itinerary: [Flight]) -> Bool {
+pub spec fn is_furthest(at: Int, body: [u8], itinerary: [Flight], allows_q: Bool) -> Bool {
   opaque
 
-  (any pieces: List<Piece> { offset_after(pieces, body, itinerary) == at })
-    and every pieces: List<Piece> { (offset_after(pieces, body, itinerary) else 0) <= at }
+  (any pieces: List<Piece> { offset_after(pieces, body, itinerary, allows_q) == at })
+    and every pieces: List<Piece> {
+      (offset_after(pieces, body, itinerary, allows_q) else 0) <= at
+    }
 }
 
 spec fn one_if(condition: Bool) -> Int {
@@ -109,7 +113,7 @@ pub fn build(body: [u8], booking: Booking, edit budget: Budget) -> Lattice {
   }
 
   claim if fails Stuck(stuck) and agreement.are_blank(booking.details) {
-    is_furthest(stuck.at, body, booking.itinerary)
+    is_furthest(stuck.at, body, booking.itinerary, booking.allows_q)
   }
 
   claim if succeeds {
@@ -134,7 +138,7 @@ pub fn build(body: [u8], booking: Booking, edit budget: Budget) -> Lattice {
     arrivals = waiting.swap_remove(at) else continue
     prove every standing, _ in arrivals { Place { at, standing }.is_reached(body, booking) }
     furthest = at
-    candidates = dialect.candidates(body[at..])
+    candidates = dialect.candidates(body[at..], booking.allows_q)
 
     for standing, links in arrivals {
       invariant budget.is_left_of(old budget)
@@ -183,7 +187,8 @@ fn link_onward(
   booking: Booking,
   edit budget: Budget,
 ) {
-  proved require at <= body.size and dialect.are_candidates(candidates, body[at..])
+  proved require at <= body.size
+    and dialect.are_candidates(candidates, body[at..], booking.allows_q)
   proved require are_all_from_before(waiting, from)
   spec here = Place { at, standing }
   proved require here.is_reached(body, booking) and are_all_reached(waiting, body, booking)

@@ -39,7 +39,8 @@ pub data Reading {
   surcharges: List<Surcharge> = [],
   currency: Currency,
   total: Amount,
-  // The line with spaces between its pieces. Written this way, it's never ambiguous.
+  // The line with spaces between its pieces. Written this way, it's never ambiguous, except
+  // that spaces don't tell a fare named Q from a surcharge.
   spaced_line: Text,
 }
 

@@ -118,7 +118,7 @@ test "a line is ambiguous if Q passes as a fare and as a surcharge, however it's
 }
 
 test "the first bad detail is reported after a bad itinerary, and before the line's faults" {
-  bad = each("Q", "y", "ABCDEFGHI", ":12")
+  bad = each("y", "ABCDEFGHI", ":12")
   expect explained("LON", "LON-NYC-LON", "Y {bad}") fails :bad_detail(1)
   expect explained("LON", "LON-NYC-LON", "{bad} {bad}") fails :bad_detail(0)
   expect explained("LON", "LON-NYC-lon", "{bad} Y") fails :bad_flight(1)

@@ -57,11 +57,11 @@ END_OF_OUTPUT
 for given in : :: :Y :Y: ::BA :Y:BA :Y:BA,AA ::AA,BA; do
   "$program" 32 $line LON-NYC | check 0 32 $line LON-NYC$given
 done
-for given in :J ::AA :Y:AA,IB :J:BA; do
+for given in :J :Q ::AA :Y:AA,IB :J:BA; do
   echo "the line disagrees with the fare name or carriers of the flight at index 0" |
     check 1 32 $line LON-NYC$given
 done
-for given in :Q :y :ABCDEFGHI ::12 :Y,J :Y:BA,aa ":$(printf '\377')"; do
+for given in :y :ABCDEFGHI ::12 :Y,J :Y:BA,aa ":$(printf '\377')"; do
   echo "the flight at index 1 has a fare name or carrier that the dialect doesn't allow" |
     check 1 32 LON LON-NYC:Y "NYC-LON$given"
 done
@@ -104,6 +104,14 @@ check 0 --by-flight 32 LONBANYCY1375.00BALONY1375.00USD1750.00END LON-NYC:Y1 NYC
 
 LON BA NYC Y1 375.00 BA LON Y
 1375.00 USD1750.00 END
+END_OF_OUTPUT
+
+check 0 --by-flight 60 LONBANYCQ300.00BALONY500.00USD800.00END LON-NYC:Q NYC-LON <<'END_OF_OUTPUT'
+     300.00  flight BA LON-NYC
+     500.00  flight BA NYC-LON
+     800.00  total in USD
+
+LON BA NYC Q 300.00 BA LON Y 500.00 USD800.00 END
 END_OF_OUTPUT
 
 check 1 --by-flight 32 LONBANYCY1375.00BALONY1375.00USD1750.00END LON-NYC NYC-LON <<'END_OF_OUTPUT'

@@ -12,7 +12,7 @@ spec fn Place.after(self, piece: Piece, body: [u8], booking: Booking) -> Place? 
 
   claim if result is some(next) { 0 <= @at < next.at <= body.size }
 
-  if not 0 <= @at <= body.size { return none }
+  if not 0 <= @at <= body.size or not syntax.is_allowed(piece, booking.allows_q) { return none }
   rest = try syntax.after_piece(body[@at..], piece)
   Place { at: body.size - rest.size, standing: try @standing.after(piece, booking) }
 }
@@ -208,6 +208,7 @@ spec fn place_after(pieces: [Piece], body: [u8], booking: Booking) -> Place? {
 proof fn place_follows_text_and_route(pieces: [Piece], body: [u8], booking: Booking) {
   claim place_after(pieces, body, booking)
     == if syntax.are_valid(pieces)
+        and syntax.are_allowed(pieces, booking.allows_q)
         and syntax.after_words(syntax.after_spaces(body), syntax.words_of_all(pieces)) is some(rest)
         and standing_after(pieces, booking) is some(standing) {
           Place { at: body.size - rest.size, standing }
@@ -409,12 +410,15 @@ proof fn last_place_is_furthest(
   require is_finished(places, nodes, last_links, body, booking), places.size <= 1 << 48
   require places.last()?.at == at
   require every place in places { place.is_reached(body, booking) and place.at <= at }
-  claim if agreement.are_blank(booking.details) { is_furthest(at, body, booking.itinerary) }
+  claim if agreement.are_blank(booking.details) {
+    is_furthest(at, body, booking.itinerary, booking.allows_q)
+  }
 
   if not agreement.are_blank(booking.details) { return }
   prove every pieces: List<Piece> {
-    offset_after(pieces, body, booking.itinerary) == place_after(pieces, body, booking)?.at
-      and (offset_after(pieces, body, booking.itinerary) else 0) <= at
+    offset_after(pieces, body, booking.itinerary, booking.allows_q)
+        == place_after(pieces, body, booking)?.at
+      and (offset_after(pieces, body, booking.itinerary, booking.allows_q) else 0) <= at
   } by {
     place_follows_text_and_route(pieces, body, booking)
     accepts_just_what_agrees(pieces, booking)
