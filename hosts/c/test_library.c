@@ -1,4 +1,5 @@
-// Tests what only a C caller can show: raw bytes, threads, small stacks and very long lines.
+// Tests what only a C caller can show: raw bytes, changed readings, threads, small stacks and very
+// long lines.
 #include <pthread.h>
 #include <stdio.h>
 #include <stdlib.h>
@@ -109,6 +110,41 @@ static void test_prices_of_long_ticket(void) {
   fareline_drop_Decimal2List(&prices.ok);
 }
 
+static bool wraps_as(const fareline_Reading *reading, const char *wanted) {
+  fareline_TextOrTooNarrow wrapped = fareline_wrap_for_receipt(reading, 60);
+  if (wrapped.kind == fareline_TextOrTooNarrow_failed) return false;
+  bool is_match = wrapped.ok.size == strlen(wanted) && !memcmp(wrapped.ok.data, wanted, wrapped.ok.size);
+  fareline_drop_Text(&wrapped.ok);
+  return is_match;
+}
+
+static void test_bad_readings(void) {
+  const struct { int64_t first, second, fare, surcharged, surcharge, total; } changes[] = {
+      {0, 1, 10000, -1, 1000, 11000},
+      {0, 1, 10000, INT64_MAX, 1000, 11000},
+      {0, -1, 10000, 0, 1000, 11000},
+      {0, INT64_MIN, 10000, 0, 1000, 11000},
+      {0, 1, 10000, 0, -1000, 9000},
+      {0, 1, -500, 0, 1000, 500},
+      {0, 1, 10000, 0, 1000, -1},
+  };
+  const char line[] = "LONBANYCQ10.00BALONY100.00USD110.00END";
+  fareline_ReadingOrProblem result = explain(line, strlen(line), nyc, 2);
+  EXPECT(result.kind == fareline_ReadingOrProblem_ok);
+  fareline_Reading *reading = &result.ok;
+  for (size_t i = 0; i < sizeof changes / sizeof *changes; i++) {
+    reading->journeys.data[0].flights.data[0] = changes[i].first;
+    reading->journeys.data[0].flights.data[1] = changes[i].second;
+    reading->journeys.data[0].amount = changes[i].fare;
+    reading->surcharges.data[0].flight = changes[i].surcharged;
+    reading->surcharges.data[0].amount = changes[i].surcharge;
+    reading->total = changes[i].total;
+    EXPECT(fareline_price_each_flight(reading).kind == fareline_Decimal2ListOrBadReading_failed);
+    EXPECT(wraps_as(reading, "LON BA NYC Q10.00 BA LON Y 100.00 USD110.00 END"));
+  }
+  fareline_drop_Reading(reading);
+}
+
 static void test_long_runs(void) {
   const char *fillers[] = {"9", " ", "Y", "(", "."};
   for (size_t i = 0; i < sizeof fillers / sizeof *fillers; i++) {
@@ -151,6 +187,7 @@ static void *run_tests(void *unused) {
   test_long_ticket();
   test_long_ticket_with_details();
   test_prices_of_long_ticket();
+  test_bad_readings();
   test_long_runs();
   test_hostile_line();
   test_running_out_of_memory();
