@@ -118,12 +118,13 @@ spec fn has_bad_detail(given: Details) -> Bool {
 // What a passenger relies on in any reading that's shown, whatever the dialect's rules are.
 spec fn is_fair(found: Reading, line: [u8], itinerary: [Flight]) -> Bool {
   found.charged() == found.total.units
+    and found.has_no_negative_amount()
     and found.follows(itinerary)
     and found.pays_once_for_each_flight()
     and found.ends_no_fare_at_a_connection()
     and found.shows_each_gap(itinerary)
     and syntax.without_spaces(found.spaced_line.bytes) == syntax.without_spaces(line)
-    and every extra in found.surcharges { extra.flight < itinerary.size }
+    and every extra in found.surcharges { 0 <= extra.flight < itinerary.size }
 }
 
 // Returns the only reading of the line that follows the itinerary and adds up to the stated total.

@@ -36,12 +36,14 @@ spec fn is_even_split(shares: [Int], fare: Int) -> Bool {
     and every place in 1..shares.size { shares[place] <= shares[place - 1] }
 }
 
-// Every amount is for flights that exist, and the amounts add up to the total.
+// Every amount is for flights that exist, none is negative, and they add up to the total.
 pub spec fn is_priceable(explained: Reading) -> Bool {
   explained.charged() == explained.total.units
-    and (every extra in explained.surcharges { extra.flight < explained.legs.size })
+    and explained.has_no_negative_amount()
+    and (every extra in explained.surcharges { 0 <= extra.flight < explained.legs.size })
     and every journey in explained.journeys {
-      journey.flights.size > 0 and every flight in journey.flights { flight < explained.legs.size }
+      journey.flights.size > 0
+        and every flight in journey.flights { 0 <= flight < explained.legs.size }
     }
 }
 

@@ -49,6 +49,12 @@ pub spec fn Reading.charged(self) -> Int {
   @journeys.sum(journey => journey.amount.units) + @surcharges.sum(extra => extra.amount.units)
 }
 
+pub spec fn Reading.has_no_negative_amount(self) -> Bool {
+  @total >= 0
+    and (every journey in @journeys { journey.amount >= 0 })
+    and every extra in @surcharges { extra.amount >= 0 }
+}
+
 pub spec fn Reading.follows(self, itinerary: [Flight]) -> Bool {
   @legs.map(leg => Flight { from: leg.from, to: leg.to }) == itinerary
 }
@@ -120,7 +126,8 @@ pub fn assemble(pieces: [Piece], total: Total, itinerary: [Flight]) -> Reading {
   claim meaning.lists(result, pieces, itinerary) and result.currency == total.currency
   claim result.ends_no_fare_at_a_connection() and result.shows_each_gap(itinerary)
   claim result.follows(itinerary) and result.pays_once_for_each_flight()
-  claim every extra in result.surcharges { extra.flight < result.legs.size }
+  claim every extra in result.surcharges { 0 <= extra.flight < result.legs.size }
+  claim result.has_no_negative_amount()
   claim result.charged() == dialect.sum_of(pieces) and result.total == total.amount
 
   spaced_line = receipt.spaced_line(pieces, total)

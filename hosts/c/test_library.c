@@ -145,6 +145,41 @@ static void test_bad_readings(void) {
   fareline_drop_Reading(reading);
 }
 
+// Tries every mix of these values in all of a reading's indexes and amounts. Only C can pass one that's
+// outside its type in Stet, so no claim would notice if a field's type had a range.
+static void test_any_numbers_in_a_reading(void) {
+  const int64_t values[] = {INT64_MIN, -1, 0, 1, 2, INT64_MAX};
+  enum { VALUE_COUNT = sizeof values / sizeof *values, FIELD_COUNT = 7 };
+  const char line[] = "LON BA NYC Q1.00 //LON BA NYC Y 2.00 USD3.00 END";
+  const fareline_Flight flights[] = {{.from = lon, .to = nyc}, {.from = lon, .to = nyc}};
+  fareline_ReadingOrProblem result = fareline_explain((fareline_Bytes){(const uint8_t *)line, strlen(line)},
+                                                      (fareline_FlightSlice){flights, 2}, fareline_default_max_steps);
+  EXPECT(result.kind == fareline_ReadingOrProblem_ok);
+  fareline_Reading *reading = &result.ok;
+  fareline_Journey *fare = reading->journeys.data;
+  fareline_Surcharge *extra = reading->surcharges.data;
+  int64_t *covered = fare->flights.data;
+  int64_t *fields[FIELD_COUNT] = {&covered[0], &covered[1], &fare->amount, &extra->flight, &extra->amount,
+                                  &reading->total, &reading->gaps.data[0].next_flight};
+
+  size_t mix_count = 1;
+  for (size_t i = 0; i < FIELD_COUNT; i++) mix_count *= VALUE_COUNT;
+  for (size_t mix = 0; mix < mix_count; mix++) {
+    for (size_t i = 0, rest = mix; i < FIELD_COUNT; i++, rest /= VALUE_COUNT) *fields[i] = values[rest % VALUE_COUNT];
+    EXPECT(wraps_as(reading, line));
+
+    bool has_right_flights = (covered[0] == 0 || covered[0] == 1) && (covered[1] == 0 || covered[1] == 1) &&
+                             (extra->flight == 0 || extra->flight == 1);
+    bool adds_up = 0 <= fare->amount && fare->amount <= reading->total && extra->amount == reading->total - fare->amount;
+    fareline_Decimal2ListOrBadReading prices = fareline_price_each_flight(reading);
+    EXPECT((prices.kind == fareline_Decimal2ListOrBadReading_ok) == (has_right_flights && adds_up));
+    if (prices.kind == fareline_Decimal2ListOrBadReading_failed) continue;
+    EXPECT(prices.ok.size == 2 && prices.ok.data[0] + prices.ok.data[1] == reading->total);
+    fareline_drop_Decimal2List(&prices.ok);
+  }
+  fareline_drop_Reading(reading);
+}
+
 static void test_long_runs(void) {
   const char *fillers[] = {"9", " ", "Y", "(", "."};
   for (size_t i = 0; i < sizeof fillers / sizeof *fillers; i++) {
@@ -188,6 +223,7 @@ static void *run_tests(void *unused) {
   test_long_ticket_with_details();
   test_prices_of_long_ticket();
   test_bad_readings();
+  test_any_numbers_in_a_reading();
   test_long_runs();
   test_hostile_line();
   test_running_out_of_memory();

@@ -125,7 +125,7 @@ proof fn each_fare_is_shared(prices: [Amount], explained: Reading) {
 pub proof fn fares_cover_real_flights(explained: Reading) {
   require explained.pays_once_for_each_flight()
   claim every journey in explained.journeys {
-    every flight in journey.flights { flight < explained.legs.size }
+    every flight in journey.flights { 0 <= flight < explained.legs.size }
   } by {
     prove times_listed(explained.journeys, flight) > 0
   }
