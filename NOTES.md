@@ -13,7 +13,8 @@ None.
    follows my itinerary, agrees with my details and adds up to the total. Readings with fares named Q
    count just when I give some flight that name.
 5. My receipt never divides an amount or a city code, loses nothing, and fits the paper.
-6. No line, itinerary or detail, however garbled, crashes or hangs the booking backend.
+6. No line, itinerary or detail, however garbled, crashes or hangs the booking backend. Nor does any
+   index or amount in a reading.
 7. I'm never shown a reading that contradicts a fare name or carrier that I gave.
 8. Giving no details gets me the answer of `explain`, which takes none. Giving details that agree with
    its reading gets me that same reading, unless I give the name Q or the steps run out.

@@ -155,8 +155,14 @@ the itinerary's order. In the C program above, this can go before the reading is
     fareline_drop_Decimal2List(&prices.ok);
   }
 ```
-It fails only for a reading that you've changed or made yourself, in which an amount covers no flight or
-one that doesn't exist, or the amounts don't add up to the total.
+It fails only for a reading that you've changed or made yourself, and then just if:
+
+- an amount or the total is negative, or the amounts don't add up to the total
+- an amount covers no flight, or one that doesn't exist
+
+A gap's index makes no difference to prices, and wrapping goes by the reading's `spaced_line` alone. So no
+index or amount in a reading aborts the process. **True sizes and valid UTF-8 text are still your duty.**
+A wrong size can crash the process, and bad text aborts it.
 
 ## The dialect
 A line is the first city, then any of the pieces below, and then the total.
@@ -204,9 +210,9 @@ the stated total.
 - **A reading says what its line does.** That covers which flights each fare and surcharge is for, the
   amounts and fare names, each journey's ends and whether it's a side trip, the carriers, connections
   and gaps, the currency and the total.
-- **A reading is fair.** Its amounts add up to its total, its flights are the itinerary's in order, each
-  is in exactly one fare, no fare ends at a connection, and it shows a gap just where the itinerary has
-  one.
+- **A reading is fair.** Its amounts add up to its total, and none is negative or covers a flight that
+  doesn't exist. Its flights are the itinerary's in order, and each is in exactly one fare. No fare ends
+  at a connection, and it shows a gap just where the itinerary has one.
 - **Every reading has a price for each flight, and the prices add up to its total.**
 - **A price is a fair share plus the flight's own surcharges.** Take those surcharges off in full, and
   what's left is less than a cent from the flight's exact part of the fare that covers it. A fare's
@@ -225,10 +231,8 @@ the stated total.
   itinerary, and the offset is the furthest that it can be read. Details make no difference to either,
   except by allowing fares named Q.
 
-**The rules for prices, receipts and panics are about a reading as `explain` returned it.** If you change
-a reading or make your own, a flight that's in no fare, or is listed twice, can get an unfair price with
-no warning. A value outside its range in fareline.h, such as a negative index or amount, or text that
-isn't UTF-8, aborts the process, unless the call is inside `fareline_TRY` (see REVIEWS.md).
+**The rule for fair prices is about a reading as `explain` returned it.** If you change a reading or make
+your own, a flight that's in no fare, or is listed twice, can get an unfair price with no warning.
 
 The claims are in fareline.stet and proved.stet. They state the dialect apart from the code, in four
 files: src/syntax.stet for how pieces are written, src/rules.stet for their order, src/agreement.stet for
@@ -247,7 +251,8 @@ The longer proofs are in src/proofs/.
   full as they can be, and that it reads back with no ambiguity.
 - That the two readings of an ambiguous line look different.
 - The C interface and the small caller. test/hosts.sh runs them under sanitizers, on two threads with
-  small stacks, short of memory, and on lines of up to 100,000 flights.
+  small stacks, short of memory, and on lines of up to 100,000 flights. It also checks that the interface
+  lets any index or amount in a reading through.
 
 As a check on the claims' dialect, generated lines, sound and damaged, are compared with a slow reader
 in tests/model.tests, which lists every division and gives every field of each reading. They're

@@ -369,7 +369,7 @@ export fn price_each_flight(explained: Reading) -> List<Amount> fails BadReading
 
 // Returns the reading's `spaced_line` in rows of at most `width` characters, with a line feed
 // between rows. It never divides an amount or a city code, so it fails if the paper is too narrow
-// for one.
+// for one. The reading's indexes and amounts make no difference.
 export fn wrap_for_receipt(explained: Reading, width: Int) -> Text fails TooNarrow {
   claim terminates
   claim never panics

@@ -5,8 +5,8 @@ part proofs/price
 import ./dialect { Amount, Money }
 import ./reading { Journey, Reading, Surcharge }
 
-// The reading isn't as `explain` returned it. An amount covers no flight or one that doesn't exist,
-// or the amounts don't add up to the total.
+// The reading isn't as `explain` returned it. An amount is negative, or covers no flight or one
+// that doesn't exist, or the amounts don't add up to the total.
 pub data BadReading {}
 
 // Whether each fare is shared equally among its flights, as nearly as whole cents allow.
@@ -98,16 +98,18 @@ fn can_be_priced(explained: Reading) -> Bool {
   surcharges = explained.surcharges.sum(extra => i128(extra.amount.units))
 
   fares + surcharges == explained.total.units
-    and explained.surcharges.all(extra => extra.flight < flight_count)
+    and explained.surcharges.all(extra => extra.amount >= 0 and 0 <= extra.flight < flight_count)
     and explained.journeys.all(journey => {
-      not journey.flights.is_empty() and journey.flights.all(flight => flight < flight_count)
+      journey.amount >= 0
+        and not journey.flights.is_empty()
+        and journey.flights.all(flight => 0 <= flight < flight_count)
     })
 }
 
 // Returns the share of the flight at this place in the journey. Rounding each share alike would
 // lose or invent cents, so those that are left over go to the earliest flights, one each.
 fn share(journey: Journey, place: Size) -> Amount {
-  require place < journey.flights.size
+  require place < journey.flights.size, journey.amount >= 0
   claim result.units == share_at(journey, place)
 
   (cents, count) = (journey.amount.units, journey.flights.size)

@@ -1,7 +1,10 @@
 // What one division of a line means. A flight is known by its index in the itinerary.
+//
+// A backend may change a reading and pass it back, and a value outside its type's range would abort
+// the backend. So indexes and amounts have no range here, and `assemble` claims their limits.
 
 import ./booking { Details }
-import ./dialect { Amount, Carrier, City, Currency, Piece, Total }
+import ./dialect { Carrier, City, Currency, Money, Piece, Total }
 import ./meaning
 import ./receipt
 import ./route { Flight, Progress }
@@ -13,21 +16,21 @@ pub data Leg { carrier: Carrier, from: City, to: City, is_connection: Bool }
 
 // A stretch that the passenger crosses overland, before the flight `next_flight`. It's either
 // inside a journey or between two.
-pub data Gap { from: City, to: City, next_flight: Size, is_in_fare: Bool }
+pub data Gap { from: City, to: City, next_flight: Int, is_in_fare: Bool }
 
 // One fare, and the flights that it covers, in order. Those skip any side trip on the way.
 pub data Journey {
   from: City,
   to: City,
-  flights: List<Size>,
+  flights: List<Int>,
   // This is empty if the line gives none.
   fare_name: Text,
-  amount: Amount,
+  amount: Money,
   is_side_trip: Bool,
 }
 
 // An amount that's charged for one flight, on top of its fare.
-pub data Surcharge { flight: Size, amount: Amount }
+pub data Surcharge { flight: Int, amount: Money }
 
 // An explained line. Each list is in the line's order, so a side trip's journeys come before the
 // journey that it interrupts.
@@ -38,7 +41,7 @@ pub data Reading {
   journeys: List<Journey> = [],
   surcharges: List<Surcharge> = [],
   currency: Currency,
-  total: Amount,
+  total: Money,
   // The line with spaces between its pieces. Written this way, it's never ambiguous, except
   // that spaces don't tell a fare named Q from a surcharge.
   spaced_line: Text,
@@ -135,7 +138,7 @@ pub fn assemble(pieces: [Piece], total: Total, itinerary: [Flight]) -> Reading {
   var progress = Progress.start(), city: City = [0; 3]
 
   // These are the flights that await a fare, and the main route's while a side trip interrupts it.
-  var unpaid = List<Size>(), interrupted = List<Size>()
+  var unpaid = List<Int>(), interrupted = List<Int>()
 
   for at, piece in pieces {
     invariant progress.sums_up(pieces[..at]) and reading.currency == total.currency

@@ -1,7 +1,7 @@
 part of price
 
 spec fn share_at(journey: Journey, place: Int) -> Int {
-  claim result >= 0
+  claim if journey.amount >= 0 { result >= 0 }
 
   (cents, count) = (journey.amount.units, max(journey.flights.size, 1))
   cents / count + if place < cents % count { 1 } else { 0 }
@@ -10,12 +10,12 @@ spec fn share_at(journey: Journey, place: Int) -> Int {
 // What the shares of a journey's first `places` flights add up to.
 spec fn first_shares(journey: Journey, places: Int) -> Int {
   spec (cents, count) = (journey.amount.units, max(journey.flights.size, 1))
-  claim if places >= 0 {
+  claim if cents >= 0 and places >= 0 {
     result == places * (cents / count) + min(places, cents % count)
   }
 
-  claim if places <= count { 0 <= result <= cents }
-  claim if places == count { result == cents }
+  claim if cents >= 0 and places <= count { 0 <= result <= cents }
+  claim if cents >= 0 and places == count { result == cents }
 
   if places <= 0 {
     0
@@ -89,7 +89,7 @@ proof fn shares_add_up(journey: Journey, shares: [Int]) {
 }
 
 proof fn shares_are_even(journey: Journey, shares: [Int]) {
-  require shares.size == journey.flights.size > 0
+  require shares.size == journey.flights.size > 0, journey.amount >= 0
   require every place, cents in shares { cents == share_at(journey, place) }
   claim is_even_split(shares, journey.amount.units)
 
