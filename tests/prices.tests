@@ -78,3 +78,16 @@ test "a reading that a caller has broken is refused, and never panics" {
 
   expect price_each_flight(found) fails BadReading {}
 }
+
+test "a fare that repeats a flight, drops one or has them out of order is refused" {
+  var found = explain("LONBANYCQ10.00BALONY100.00USD110.00END", itinerary("LON-NYC-LON"))
+  changes: List<List<Int>> = [[0, 0], [0], [1, 0]]
+  found.journeys[0].flights = each(changes)
+  expect price_each_flight(found) fails BadReading {}
+}
+
+test "a surcharge that's moved to another flight is priced there" {
+  var found = explain("LONBANYCQ10.00BALONY100.00USD110.00END", itinerary("LON-NYC-LON"))
+  found.surcharges[0].flight = 1
+  expect price_each_flight(found) == [50.00, 60.00]
+}
