@@ -121,6 +121,7 @@ spec fn is_fair(found: Reading, line: [u8], itinerary: [Flight]) -> Bool {
     and found.has_no_negative_amount()
     and found.follows(itinerary)
     and found.pays_once_for_each_flight()
+    and found.lists_flights_in_order()
     and found.ends_no_fare_at_a_connection()
     and found.shows_each_gap(itinerary)
     and syntax.without_spaces(found.spaced_line.bytes) == syntax.without_spaces(line)
@@ -360,9 +361,7 @@ export fn price_each_flight(explained: Reading) -> List<Amount> fails BadReading
   claim succeeds == price.is_priceable(explained)
   claim if succeeds { result.size == explained.legs.size }
   claim if succeeds { result.sum(each => each.units) == explained.total.units }
-  claim if succeeds and explained.pays_once_for_each_flight() {
-    price.share_each_fare(result, explained)
-  }
+  claim if succeeds { price.share_each_fare(result, explained) }
 
   price.by_flight(explained)
 }

@@ -97,6 +97,7 @@ pub proof fn explained_lines_are_priced(
 proof fn fair_readings_are_priced(found: Reading) {
   require found.charged() == found.total.units and found.has_no_negative_amount()
   require found.pays_once_for_each_flight() and found.ends_no_fare_at_a_connection()
+  require found.lists_flights_in_order()
   require every extra in found.surcharges { 0 <= extra.flight < found.legs.size }
   claim is_priced(found, found.legs.size)
 

@@ -36,10 +36,13 @@ spec fn is_even_split(shares: [Int], fare: Int) -> Bool {
     and every place in 1..shares.size { shares[place] <= shares[place - 1] }
 }
 
-// Every amount is for flights that exist, none is negative, and they add up to the total.
+// Every amount is for flights that exist, none is negative, and they add up to the total. Each
+// flight is listed once, and each fare has its flights in the itinerary's order.
 pub spec fn is_priceable(explained: Reading) -> Bool {
   explained.charged() == explained.total.units
     and explained.has_no_negative_amount()
+    and explained.pays_once_for_each_flight()
+    and explained.lists_flights_in_order()
     and (every extra in explained.surcharges { 0 <= extra.flight < explained.legs.size })
     and every journey in explained.journeys {
       journey.flights.size > 0
@@ -51,7 +54,7 @@ pub fn by_flight(explained: Reading) -> List<Amount> fails BadReading {
   claim succeeds == is_priceable(explained)
   claim if succeeds { result.size == explained.legs.size }
   claim if succeeds { result.sum(price => price.units) == explained.total.units }
-  claim if succeeds and explained.pays_once_for_each_flight() { share_each_fare(result, explained) }
+  claim if succeeds { share_each_fare(result, explained) }
 
   if not can_be_priced(explained) { fail BadReading {} }
 

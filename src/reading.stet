@@ -74,6 +74,14 @@ pub spec fn Reading.pays_once_for_each_flight(self) -> Bool {
   }
 }
 
+pub spec fn Reading.lists_flights_in_order(self) -> Bool {
+  every journey in @journeys { are_in_order(journey.flights) }
+}
+
+spec fn are_in_order(flights: [Int]) -> Bool {
+  every place in 1..flights.size { flights[place - 1] < flights[place] }
+}
+
 // Every fare covers a flight, and the passenger stops where its last one lands.
 pub spec fn Reading.ends_no_fare_at_a_connection(self) -> Bool {
   every journey in @journeys { @is_stop(journey.flights.last()) }
@@ -130,7 +138,7 @@ pub fn assemble(pieces: [Piece], total: Total, itinerary: [Flight]) -> Reading {
   claim result.ends_no_fare_at_a_connection() and result.shows_each_gap(itinerary)
   claim result.follows(itinerary) and result.pays_once_for_each_flight()
   claim every extra in result.surcharges { 0 <= extra.flight < result.legs.size }
-  claim result.has_no_negative_amount()
+  claim result.has_no_negative_amount() and result.lists_flights_in_order()
   claim result.charged() == dialect.sum_of(pieces) and result.total == total.amount
 
   spaced_line = receipt.spaced_line(pieces, total)
@@ -169,6 +177,10 @@ pub fn assemble(pieces: [Piece], total: Total, itinerary: [Flight]) -> Reading {
       reading.times_paid(flight) + (unpaid + interrupted).count(each => each == flight)
         == if 0 <= flight < reading.legs.size { 1 } else { 0 }
     }
+
+    invariant reading.lists_flights_in_order()
+      and are_in_order(unpaid)
+      and are_in_order(interrupted)
 
     proof rules.each_comes_next(pieces, at, itinerary)
     proof route.step_keeps_the_rules(progress, pieces[..at], piece, itinerary)

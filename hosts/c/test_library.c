@@ -168,8 +168,7 @@ static void test_any_numbers_in_a_reading(void) {
     for (size_t i = 0, rest = mix; i < FIELD_COUNT; i++, rest /= VALUE_COUNT) *fields[i] = values[rest % VALUE_COUNT];
     EXPECT(wraps_as(reading, line));
 
-    bool has_right_flights = (covered[0] == 0 || covered[0] == 1) && (covered[1] == 0 || covered[1] == 1) &&
-                             (extra->flight == 0 || extra->flight == 1);
+    bool has_right_flights = covered[0] == 0 && covered[1] == 1 && (extra->flight == 0 || extra->flight == 1);
     bool adds_up = 0 <= fare->amount && fare->amount <= reading->total && extra->amount == reading->total - fare->amount;
     fareline_Decimal2ListOrBadReading prices = fareline_price_each_flight(reading);
     EXPECT((prices.kind == fareline_Decimal2ListOrBadReading_ok) == (has_right_flights && adds_up));
