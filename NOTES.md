@@ -20,6 +20,7 @@ None.
    its reading gets me that same reading, unless I give the name Q or the steps run out.
 9. My flight's share is less than a cent away from its exact part of the fare that covers it.
 10. A surcharge goes in full to the flight that it covers, and to no other.
+11. Any prices that I get are fair shares that add up to the total, even if the backend changed the reading.
 
 ## Other rules
 - A receipt isn't the line as it was spaced: it has one space between pieces, and between a fare's name

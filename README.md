@@ -159,6 +159,8 @@ It fails only for a reading that you've changed or made yourself, and then just 
 
 - an amount or the total is negative, or the amounts don't add up to the total
 - an amount covers no flight, or one that doesn't exist
+- a flight isn't listed exactly once, in exactly one fare
+- a fare doesn't list its flights in the itinerary's order
 
 A gap's index makes no difference to prices, and wrapping goes by the reading's `spaced_line` alone. So no
 index or amount in a reading aborts the process. **True sizes and valid UTF-8 text are still your duty.**
@@ -213,7 +215,7 @@ the stated total.
 - **A reading is fair.** Its amounts add up to its total, and none is negative or covers a flight that
   doesn't exist. Its flights are the itinerary's in order, and each is in exactly one fare. No fare ends
   at a connection, and it shows a gap just where the itinerary has one.
-- **Every reading has a price for each flight, and the prices add up to its total.**
+- **Every explained line has a price for each flight, and the prices add up to its total.**
 - **A price is a fair share plus the flight's own surcharges.** Take those surcharges off in full, and
   what's left is less than a cent from the flight's exact part of the fare that covers it. A fare's
   shares add up to just that fare, and none is more than an earlier one.
@@ -231,8 +233,9 @@ the stated total.
   itinerary, and the offset is the furthest that it can be read. Details make no difference to either,
   except by allowing fares named Q.
 
-**The rule for fair prices is about a reading as `explain` returned it.** If you change a reading or make
-your own, a flight that's in no fare, or is listed twice, can get an unfair price with no warning.
+**If you change a reading or make your own,** pricing and wrapping still never panic, whatever its indexes
+and amounts. Pricing refuses it just as "A price for each flight" says, and any prices that it gives are
+fair shares that add up to its total. Nothing checks that such a reading still says what its line does.
 
 The claims are in fareline.stet and proved.stet. They state the dialect apart from the code, in four
 files: src/syntax.stet for how pieces are written, src/rules.stet for their order, src/agreement.stet for

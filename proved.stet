@@ -100,8 +100,6 @@ proof fn fair_readings_are_priced(found: Reading) {
   require found.lists_flights_in_order()
   require every extra in found.surcharges { 0 <= extra.flight < found.legs.size }
   claim is_priced(found, found.legs.size)
-
-  price.fares_cover_real_flights(found)
 }
 
 spec fn is_priced(found: Reading, flight_count: Int) -> Bool {

@@ -6,7 +6,8 @@ import ./dialect { Amount, Money }
 import ./reading { Journey, Reading, Surcharge }
 
 // The reading isn't as `explain` returned it. An amount is negative, or covers no flight or one
-// that doesn't exist, or the amounts don't add up to the total.
+// that doesn't exist, or the amounts don't add up to the total. Or a flight isn't listed exactly
+// once, or a fare's flights are out of order.
 pub data BadReading {}
 
 // Whether each fare is shared equally among its flights, as nearly as whole cents allow.
@@ -44,10 +45,7 @@ pub spec fn is_priceable(explained: Reading) -> Bool {
     and explained.pays_once_for_each_flight()
     and explained.lists_flights_in_order()
     and (every extra in explained.surcharges { 0 <= extra.flight < explained.legs.size })
-    and every journey in explained.journeys {
-      journey.flights.size > 0
-        and every flight in journey.flights { 0 <= flight < explained.legs.size }
-    }
+    and every journey in explained.journeys { journey.flights.size > 0 }
 }
 
 pub fn by_flight(explained: Reading) -> List<Amount> fails BadReading {
@@ -58,6 +56,7 @@ pub fn by_flight(explained: Reading) -> List<Amount> fails BadReading {
 
   if not can_be_priced(explained) { fail BadReading {} }
 
+  proof fares_cover_real_flights(explained)
   var prices = List<Amount>.filled(explained.legs.size, 0)
   for at, journey in explained.journeys {
     spec done = explained.journeys[..at]
@@ -103,10 +102,36 @@ fn can_be_priced(explained: Reading) -> Bool {
   fares + surcharges == explained.total.units
     and explained.surcharges.all(extra => extra.amount >= 0 and 0 <= extra.flight < flight_count)
     and explained.journeys.all(journey => {
-      journey.amount >= 0
-        and not journey.flights.is_empty()
-        and journey.flights.all(flight => 0 <= flight < flight_count)
+      journey.amount >= 0 and not journey.flights.is_empty() and journey.flights.is_sorted()
     })
+    and lists_each_flight_once(explained)
+}
+
+fn lists_each_flight_once(explained: Reading) -> Bool {
+  claim result == explained.pays_once_for_each_flight()
+
+  var is_listed = List.filled(explained.legs.size, false)
+  for at, journey in explained.journeys {
+    spec done = explained.journeys[..at]
+
+    invariant every i: Int {
+      times_listed(done, i) == if is_listed.get(i) == true { 1 } else { 0 }
+    }
+
+    for place, flight in journey.flights {
+      invariant every i: Int {
+        times_listed(done, i) + journey.flights[..place].count(each => each == i)
+          == if is_listed.get(i) == true { 1 } else { 0 }
+      }
+
+      prove times_listed(explained.journeys, flight)
+        > times_listed(done, flight) + journey.flights[..place].count(each => each == flight)
+      if not 0 <= flight < is_listed.size or is_listed[flight] { return false }
+      is_listed[flight] = true
+    }
+  }
+
+  not is_listed.has(false)
 }
 
 // Returns the share of the flight at this place in the journey. Rounding each share alike would

@@ -75,11 +75,7 @@ pub spec fn Reading.pays_once_for_each_flight(self) -> Bool {
 }
 
 pub spec fn Reading.lists_flights_in_order(self) -> Bool {
-  every journey in @journeys { are_in_order(journey.flights) }
-}
-
-spec fn are_in_order(flights: [Int]) -> Bool {
-  every place in 1..flights.size { flights[place - 1] < flights[place] }
+  every journey in @journeys { journey.flights.is_sorted() }
 }
 
 // Every fare covers a flight, and the passenger stops where its last one lands.
@@ -178,9 +174,7 @@ pub fn assemble(pieces: [Piece], total: Total, itinerary: [Flight]) -> Reading {
         == if 0 <= flight < reading.legs.size { 1 } else { 0 }
     }
 
-    invariant reading.lists_flights_in_order()
-      and are_in_order(unpaid)
-      and are_in_order(interrupted)
+    invariant reading.lists_flights_in_order() and unpaid.is_sorted() and interrupted.is_sorted()
 
     proof rules.each_comes_next(pieces, at, itinerary)
     proof route.step_keeps_the_rules(progress, pieces[..at], piece, itinerary)

@@ -86,6 +86,17 @@ test "a fare that repeats a flight, drops one or has them out of order is refuse
   expect price_each_flight(found) fails BadReading {}
 }
 
+test "a flight may move to another fare, but can't be in both" {
+  var found =
+    explain("LON BA PAR AF ROM Y 0.03 AZ ATH Y 0.05 USD0.08 END", itinerary("LON-PAR-ROM-ATH"))
+  found.journeys[1].flights = [0, 2]
+  expect price_each_flight(found) fails BadReading {}
+  found.journeys[0].flights = [0]
+  expect price_each_flight(found) fails BadReading {}
+  found.journeys[0].flights = [1]
+  expect price_each_flight(found) == [0.03, 0.03, 0.02]
+}
+
 test "a surcharge that's moved to another flight is priced there" {
   var found = explain("LONBANYCQ10.00BALONY100.00USD110.00END", itinerary("LON-NYC-LON"))
   found.surcharges[0].flight = 1

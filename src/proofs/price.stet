@@ -102,27 +102,25 @@ proof fn each_fare_is_shared(prices: [Amount], explained: Reading) {
     price.units == fares_on(explained.journeys, i) + surcharges_on(explained.surcharges, i)
   }
 
-  claim if explained.pays_once_for_each_flight() { share_each_fare(prices, explained) }
+  claim share_each_fare(prices, explained)
 
-  if explained.pays_once_for_each_flight() {
-    prove every at, journey in explained.journeys {
-      is_even_split(
-        journey.flights.map(flight => share_in(prices, explained, flight)),
-        journey.amount.units,
-      )
+  prove every at, journey in explained.journeys {
+    is_even_split(
+      journey.flights.map(flight => share_in(prices, explained, flight)),
+      journey.amount.units,
+    )
+  } by {
+    prove every place, flight in journey.flights {
+      share_in(prices, explained, flight) == share_at(journey, place)
     } by {
-      prove every place, flight in journey.flights {
-        share_in(prices, explained, flight) == share_at(journey, place)
-      } by {
-        flight_pays_one_share(explained.journeys, at, place)
-      }
-
-      shares_are_even(journey, journey.flights.map(flight => share_in(prices, explained, flight)))
+      flight_pays_one_share(explained.journeys, at, place)
     }
+
+    shares_are_even(journey, journey.flights.map(flight => share_in(prices, explained, flight)))
   }
 }
 
-pub proof fn fares_cover_real_flights(explained: Reading) {
+proof fn fares_cover_real_flights(explained: Reading) {
   require explained.pays_once_for_each_flight()
   claim every journey in explained.journeys {
     every flight in journey.flights { 0 <= flight < explained.legs.size }
