@@ -15,3 +15,5 @@ sh hosts/c/test_explain.sh dist/explain
 
 compile test_library
 dist/test_library
+
+sh hosts/c/test_readme.sh
