@@ -48,11 +48,14 @@ int main(void) {
 
   fareline_TextOrTooNarrow receipt = fareline_wrap_for_receipt(&result.ok, 40);
   if (receipt.kind == fareline_TextOrTooNarrow_ok) {
-    printf("%.*s\n", (int)receipt.ok.size, receipt.ok.data);  // LON BA NYC Y26 450.00 USD450.00 END
+    printf("%.*s\n", (int)receipt.ok.size, receipt.ok.data);
     fareline_drop_Text(&receipt.ok);
   }
   fareline_drop_Reading(&result.ok);
 }
+```
+```text
+LON BA NYC Y26 450.00 USD450.00 END
 ```
 A reading has the `journeys` (each a fare and the flights that it covers), `surcharges`, `legs` and
 `gaps`, which fareline.h describes. A flight is an index into your itinerary, an amount is in

@@ -1,5 +1,5 @@
 #!/bin/sh
-# Runs the C in README.md, as it's shown there. It needs the library in dist/c.
+# Runs each whole C program in README.md, as it's shown there. It needs the library in dist/c.
 set -eu
 folder=dist/readme
 rm -rf $folder
@@ -13,17 +13,21 @@ awk -v folder=$folder '
   file { print > file }
 ' README.md
 
-# Expects a program to print the text that's shown after it, and to free all that it should.
+# Expects a program to print the text that's shown after it. Any more arguments go to the compiler.
 check() {
   program=${1%.c}
-  cc -O2 -Wall -Wextra -Werror -fsanitize=address,undefined -fno-sanitize-recover=all \
-    -Idist/c "$1" dist/c/fareline_rt.c dist/c/libfareline.a -pthread -o "$program"
+  cc -O2 -Wall -Wextra -Werror -Idist/c "$@" dist/c/libfareline.a -pthread -o "$program"
   "$program" >"$program.out"
   diff "$program.txt" "$program.out"
 }
 
-with_heap=$(grep -l fareline_Heap $folder/*.c) || {
+programs=$(grep -l 'int main(' $folder/*.c)
+for source in $programs; do
+  check "$source"
+  check "$source" -fsanitize=address,undefined -fno-sanitize-recover=all dist/c/fareline_rt.c
+done
+
+grep -q fareline_Heap $programs || {
   echo "FAILED: README.md has no example with a heap"
   exit 1
 }
-check "$with_heap"
