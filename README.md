@@ -73,8 +73,55 @@ hundredths, and no text ends in a zero byte. Calls share no state, so any thread
 | `too_complex` | `max_steps` ran out. On the worst lines tried, the default of a million took up to 0.9 s and 150 MB. |
 
 The first that applies is reported, unless the steps run out before it's found.
-`fareline_Problem_message` puts a problem into words. Running out of memory aborts the process,
-unless the call is inside `fareline_TRY` (see fareline_rt.h).
+`fareline_Problem_message` puts a problem into words.
+
+### Running out of memory
+That aborts the process, unless the call is inside `fareline_TRY`. Give it a heap, and a call that stops
+frees all of that heap's memory, including any earlier results that were made with it.
+
+**A result that's made with a heap has to be freed with that heap,** inside `fareline_TRY` too. A plain
+drop, as in the program above, would abort the process. That goes for problems, messages, prices and
+receipts as well as readings.
+
+```c
+#include <stdio.h>
+#include <string.h>
+#include "fareline.h"
+
+static void explain_within(size_t max_bytes, const char *line) {
+  const fareline_Bytes bytes = {(const uint8_t *)line, strlen(line)};
+  const fareline_Flight flights[] = {{.from = {"LON"}, .to = {"NYC"}}, {.from = {"NYC"}, .to = {"LON"}}};
+  const fareline_FlightSlice itinerary = {flights, 2};
+
+  fareline_Heap heap = {.limit = max_bytes};  // With a limit of 0, it takes what malloc will give.
+  fareline_ReadingOrProblem result;
+  fareline_TryStatus status =
+      fareline_TRY(&heap, result = fareline_explain(bytes, itinerary, fareline_default_max_steps));
+
+  if (status != fareline_RETURNED) {
+    // There's no result, and nothing to free. The next call needs a new heap.
+    puts(status == fareline_OUT_OF_MEMORY ? "out of memory" : fareline_stopped());
+  } else if (result.kind == fareline_ReadingOrProblem_failed) {
+    puts("refused");
+    fareline_TRY(&heap, fareline_drop_Problem(&result.failed));
+  } else {
+    printf("%.*s\n", (int)result.ok.spaced_line.size, result.ok.spaced_line.data);
+    fareline_TRY(&heap, fareline_drop_Reading(&result.ok));
+  }
+}
+
+int main(void) {
+  explain_within(100, "LONBANYCBALONY450.00USD450.00END");
+  explain_within(1000000, "LONBANYCBALONY450.00USD450.00END");
+  explain_within(1000000, "LONBANYCY1375.00BALONY1375.00USD1750.00END");
+}
+```
+```text
+out of memory
+LON BA NYC BA LON Y 450.00 USD450.00 END
+refused
+```
+A heap serves one call at a time, and mustn't be moved once it's used. fareline_rt.h has the other rules.
 
 ## Fare names and carriers
 `fareline_explain` accepts any fare name. So many cramped lines are ambiguous, and a name can hide a
@@ -258,7 +305,7 @@ The longer proofs are in src/proofs/.
 - That the two readings of an ambiguous line look different.
 - The C interface and the small caller. test/hosts.sh runs them under sanitizers, on two threads with
   small stacks, short of memory, and on lines of up to 100,000 flights. It also checks that the interface
-  lets any index or amount in a reading through.
+  lets any index or amount in a reading through, and runs the two whole programs on this page.
 
 As a check on the claims' dialect, generated lines, sound and damaged, are compared with a slow reader
 in tests/model.tests, which lists every division and gives every field of each reading. They're
