@@ -126,13 +126,19 @@ echo "$usage" | check 2 --by-flight 32 $line
 echo "$usage" | check 2 32 --by-flight $line LON-NYC
 echo "$usage" | check 2 --by-flight --by-flight 32 $line LON-NYC
 
+check 0 9 $line LON-NYC <<'END_OF_OUTPUT'
+     450.00  fare Y for BA LON-NYC
+     450.00  total in USD
+
+LON BA
+NYC Y
+450.00
+USD450.00
+END
+END_OF_OUTPUT
+
 for option in "" --by-flight; do
-  status=0
-  printed=$("$program" $option 8 $line LON-NYC 2>&1 >/dev/null) || status=$?
-  if [ "$status" != 1 ] || [ "$printed" != "the receipt needs a width of 9" ]; then
-    printf 'FAILED: on narrow paper it exited with %s, and printed:\n%s\n' "$status" "$printed"
-    exit 1
-  fi
+  echo "the receipt needs a width of 9" | check 1 $option 8 $line LON-NYC
 
   # A receipt that couldn't be written mustn't pass for one that was.
   status=0
