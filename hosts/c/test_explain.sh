@@ -3,7 +3,8 @@
 set -eu
 program=$1
 
-# Expects an exit status, and the text on standard input as all that's printed.
+# Expects an exit status, and the text on standard input as all that's printed. A success prints only
+# on standard output, and any refusal only on standard error.
 check() {
   wanted_status=$1
   shift
@@ -12,6 +13,16 @@ check() {
   printed=$("$program" "$@" 2>&1) || status=$?
   if [ "$status" != "$wanted_status" ] || [ "$printed" != "$wanted" ]; then
     printf 'FAILED: explain %s\nIt exited with %s, and printed:\n%s\n' "$*" "$status" "$printed"
+    exit 1
+  fi
+
+  if [ "$status" = 0 ]; then
+    stray_bytes=$("$program" "$@" 2>&1 >/dev/null | wc -c)
+  else
+    stray_bytes=$("$program" "$@" 2>/dev/null | wc -c)
+  fi
+  if [ "$stray_bytes" -ne 0 ]; then
+    printf 'FAILED: explain %s\nIt printed %s bytes on the wrong stream.\n' "$*" "$stray_bytes"
     exit 1
   fi
 }
@@ -138,7 +149,9 @@ END
 END_OF_OUTPUT
 
 for option in "" --by-flight; do
-  echo "the receipt needs a width of 9" | check 1 $option 8 $line LON-NYC
+  for width in 8 1 0 -1; do
+    echo "the receipt needs a width of 9" | check 1 $option $width $line LON-NYC
+  done
 
   # A receipt that couldn't be written mustn't pass for one that was.
   status=0
