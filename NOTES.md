@@ -21,6 +21,7 @@ None.
 9. My flight's share is less than a cent away from its exact part of the fare that covers it.
 10. A surcharge goes in full to the flight that it covers, and to no other.
 11. Any prices that I get are fair shares that add up to the total, even if the backend changed the reading.
+12. A refusal prints nothing on my receipt.
 
 ## Other rules
 - A receipt isn't the line as it was spaced: it has one space between pieces, and between a fare's name

@@ -28,6 +28,7 @@ HKT TG BKK M14 180.00) QF SYD
 USD1655.00 END
 ```
 It exits with 1 if the line or the width is refused, 2 for bad usage, and 3 if it can't write its output.
+A refusal or bad usage prints nothing on standard output.
 
 ## Calling it
 ```c

@@ -65,12 +65,14 @@ static void print_reading(const fareline_Reading *reading, bool is_by_flight) {
   }
 }
 
-static int print_receipt(const fareline_Reading *reading, int64_t width) {
+// It wraps the line first, so that paper that's too narrow gets nothing at all.
+static int print_receipt(const fareline_Reading *reading, int64_t width, bool is_by_flight) {
   fareline_TextOrTooNarrow wrapped = fareline_wrap_for_receipt(reading, width);
   if (wrapped.kind == fareline_TextOrTooNarrow_failed) {
     fprintf(stderr, "the receipt needs a width of %" PRId64 "\n", wrapped.failed.needed);
     return REFUSED;
   }
+  print_reading(reading, is_by_flight);
   printf("\n%.*s\n", (int)wrapped.ok.size, wrapped.ok.data);
   fareline_drop_Text(&wrapped.ok);
   return EXPLAINED;
@@ -96,8 +98,7 @@ static int explain(const char *line, fareline_BookedFlightSlice flights, int64_t
     fareline_drop_Problem(&result.failed);
     return REFUSED;
   }
-  print_reading(&result.ok, is_by_flight);
-  int status = print_receipt(&result.ok, width);
+  int status = print_receipt(&result.ok, width, is_by_flight);
   fareline_drop_Reading(&result.ok);
   return status;
 }
