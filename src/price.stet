@@ -114,16 +114,13 @@ fn lists_each_flight_once(explained: Reading) -> Bool {
   for at, journey in explained.journeys {
     spec done = explained.journeys[..at]
 
-    invariant every i: Int {
-      times_listed(done, i) == if is_listed.get(i) == true { 1 } else { 0 }
-    }
-
     for place, flight in journey.flights {
       invariant every i: Int {
         times_listed(done, i) + journey.flights[..place].count(each => each == i)
           == if is_listed.get(i) == true { 1 } else { 0 }
       }
 
+      // This mention is one more than those so far, so a flight that is listed already is repeated.
       prove times_listed(explained.journeys, flight)
         > times_listed(done, flight) + journey.flights[..place].count(each => each == flight)
       if not 0 <= flight < is_listed.size or is_listed[flight] { return false }
