@@ -26,8 +26,8 @@ None.
 ## Other rules
 - A receipt isn't the line as it was spaced: it has one space between pieces, and between a fare's name
   and its amount. Rows are filled as far as they can be, and the last has no line feed.
-- A receipt never parts `Q`, `X/`, `//`, `/-`, a bracket or the currency from the word that it goes
-  with. Paper too narrow for such a word is refused, with the width that would do.
+- A receipt never parts a surcharge's `Q`, or `X/`, `//`, `/-`, a bracket or the currency, from the word
+  that it goes with. Paper too narrow for such a word is refused, with the width that would do.
 - Journeys are listed in the order of their fares in the line, so a side trip's come before the journey
   that it interrupts.
 - A gap in the itinerary has to be written in the line, and a gap in the line has to end where the next

@@ -243,7 +243,7 @@ A line is the first city, then any of the pieces below, and then the total.
 So `Y26450.00` may be 450.00 under the name Y26, or 6450.00 under Y2, and `Q25.00` may be a surcharge
 or a fare of 5.00 named Q2. The total decides. It can't when two such choices cancel out, as in
 `LONBANYCY1375.00BALONY1375.00USD1750.00END`, and that gets likelier with each fare. The line on a
-receipt is never ambiguous, given the details that explained it.
+receipt is never ambiguous, though if the name Q was given, it needs the same details.
 
 ## What's proved
 These hold for every line, itinerary and set of details, and what they say of `explain` goes for

@@ -30,6 +30,9 @@ pub type Booking {
 }
 
 pub fn Booking.new(itinerary: [Flight], details: [Details]) -> Booking {
+  claim result.itinerary == itinerary and result.details == details
+  claim result.allows_q == agreement.give_the_name_q(details)
+
   Booking { itinerary, details, allows_q: details.any(given => given.fare_name == "Q") }
 }
 

@@ -120,7 +120,7 @@ fn lists_each_flight_once(explained: Reading) -> Bool {
           == if is_listed.get(i) == true { 1 } else { 0 }
       }
 
-      // This mention is one more than those so far, so a flight that is listed already is repeated.
+      // So a flight that's been seen already is listed at least twice.
       prove times_listed(explained.journeys, flight)
         > times_listed(done, flight) + journey.flights[..place].count(each => each == flight)
       if not 0 <= flight < is_listed.size or is_listed[flight] { return false }
