@@ -82,6 +82,35 @@ test "a side trip doesn't let a fare end at a connection or a gap" {
   )
 }
 
+test "a side trip may come before the main route's first flight" {
+  found = explain("LON(BAPARAFLONM80.00)BANYCY400.00USD480.00END", itinerary("LON-PAR-LON-NYC"))
+  expect found.journeys.map(journey => journey.is_side_trip) == [true, false]
+  expect price_each_flight(found) == [40.00, 40.00, 400.00]
+  expect wrap_for_receipt(found, 80) == "LON (BA PAR AF LON M 80.00) BA NYC Y 400.00 USD480.00 END"
+}
+
+test "a side trip can't come back overland if the route goes on overland, or ends there" {
+  goes_on = "LON BA BKK (TG HKT 1.00 /-BKK) //SIN BA LON Y 500.00 USD501.00 END"
+  expect explain(goes_on, itinerary("LON-BKK-HKT SIN-LON")) fails :unreadable(24)
+
+  ends = "LON BA BKK Y 500.00 (TG HKT 1.00 /-BKK) USD501.00 END"
+  expect explain(ends, itinerary("LON-BKK-HKT")) fails :unreadable(33)
+}
+
+test "a gap may come straight after a connection" {
+  found = explain("LONBAX/NYC//BOSBALONY100.01USD100.01END", itinerary("LON-NYC BOS-LON"))
+  expect found.summary() == "Y 100.01 [0, 1]" and found.legs[0].is_connection
+  expect found.gaps
+    == [Gap { from: city("NYC"), to: city("BOS"), next_flight: 1, is_in_fare: true }]
+  expect price_each_flight(found) == [50.01, 50.00]
+}
+
+test "a form feed counts as a space, but a vertical tab doesn't" {
+  (line, flights) = ("LON BA NYC Y 450.00 USD450.00 END", itinerary("LON-NYC"))
+  expect explain(line.replace(" ", "\u{c}"), flights) == explain(line, flights)
+  expect explain(line.replace("LON ", "LON\u{b}"), flights) fails :unreadable(3)
+}
+
 test "a line with two readings is ambiguous, until a space settles it" {
   flights = itinerary("LON-NYC-LON")
   expect explain("LONBANYCY1375.00BALONY1375.00USD1750.00END", flights) fails :ambiguous(_)

@@ -117,6 +117,28 @@ test "a line is ambiguous if Q passes as a fare and as a surcharge, however it's
   expect rivals(line, "LON-NYC-LON", "Q Q") == both
 }
 
+test "a side trip's fare may be named Q" {
+  (line, route) = ("LONBABKK(TGHKTTGBKKQ90.00)QFSYDY900.00USD990.00END", "LON-BKK-HKT-BKK-SYD")
+  found = explained(line, route, "Y Q Q Y")
+  side_trips = found.journeys.filter(journey => journey.is_side_trip)
+  expect side_trips.map(journey => "{journey.fare_name} {journey.amount}") == ["Q 90.00"]
+  expect found.surcharges.is_empty()
+  expect price_each_flight(found) == [450.00, 45.00, 45.00, 450.00]
+  expect explained(line, route, ": : : :") fails :wrong_total(990)
+}
+
+test "one flight's name Q allows such a fare for any flight that's given no other name" {
+  (line, route) = ("LONBANYCQ300.00BAPARY100.00AFLONQ200.00USD600.00END", "LON-NYC-PAR-LON")
+  expect rivals(line, route, ": : Q") == [
+    "LON BA NYC Q 300.00 BA PAR Y 100.00 AF LON Q 200.00 USD600.00 END",
+    "LON BA NYC Q300.00 BA PAR Y 100.00 AF LON Q 200.00 USD600.00 END",
+  ]
+
+  found = explained(line, route, "Y : Q")
+  expect found.surcharges.map(extra => extra.amount) == [300.00]
+  expect price_each_flight(found) == [350.00, 50.00, 200.00]
+}
+
 test "the first bad detail is reported after a bad itinerary, and before the line's faults" {
   bad = each("y", "ABCDEFGHI", ":12")
   expect explained("LON", "LON-NYC-LON", "Y {bad}") fails :bad_detail(1)

@@ -148,6 +148,18 @@ USD450.00
 END
 END_OF_OUTPUT
 
+# The fare has no name, and a width may be as large as an int64_t holds.
+unnamed=LONBANYC450.00USD450.00END
+for width in 80 9223372036854775807; do
+  check 0 $width $unnamed LON-NYC <<'END_OF_OUTPUT'
+     450.00  fare for BA LON-NYC
+     450.00  total in USD
+
+LON BA NYC 450.00 USD450.00 END
+END_OF_OUTPUT
+done
+echo "$usage" | check 2 9223372036854775808 $unnamed LON-NYC
+
 for option in "" --by-flight; do
   for width in 8 1 0 -1; do
     echo "the receipt needs a width of 9" | check 1 $option $width $line LON-NYC
