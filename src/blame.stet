@@ -20,11 +20,7 @@ pub spec fn has_division(body: [u8], booking: Booking, count: Int) -> Bool {
 // then at an offset that the details only affect by `allows_q`. A sound line is read just once.
 pub fn lattice_or_fault(body: [u8], booking: Booking, edit budget: Budget) -> Lattice {
   require not booking.itinerary.is_empty()
-  claim if fails OutOfSteps(_) {
-    (old budget).is_overdrawn()
-  } else {
-    budget.is_left_of(old budget)
-  }
+  claim budget.is_kept(old budget, ran_out: fails OutOfSteps(_))
 
   claim if succeeds {
     every pieces: List<Piece> {
@@ -67,11 +63,7 @@ fn first_disagreement(body: [u8], booking: Booking, edit budget: Budget) -> Size
   require not booking.itinerary.is_empty()
   proved require has_division(body, booking, 0)
     and not has_division(body, booking, booking.details.size)
-  claim if fails OutOfSteps(_) {
-    (old budget).is_overdrawn()
-  } else {
-    budget.is_left_of(old budget)
-  }
+  claim budget.is_kept(old budget, ran_out: fails OutOfSteps(_))
 
   claim if succeeds {
     result < booking.details.size
@@ -100,11 +92,7 @@ fn first_disagreement(body: [u8], booking: Booking, edit budget: Budget) -> Size
 
 fn can_divide(body: [u8], booking: Booking, edit budget: Budget) -> Bool {
   require not booking.itinerary.is_empty()
-  claim if fails OutOfSteps(_) {
-    (old budget).is_overdrawn()
-  } else {
-    budget.is_left_of(old budget)
-  }
+  claim budget.is_kept(old budget, ran_out: fails OutOfSteps(_))
 
   claim if succeeds {
     result == any pieces: List<Piece> { lattice.is_division(pieces, body, booking) }

@@ -18,4 +18,8 @@ pub spec fn Budget.is_left_of(self, first: Budget) -> Bool {
   @steps_left == first.steps_left - steps_asked() and steps_asked() <= max(first.steps_left, 0)
 }
 
-pub spec fn Budget.is_overdrawn(self) -> Bool { steps_asked() == max(@steps_left, 0) + 1 }
+// Whether the current call has kept to its first budget. Either it ran out by asking for just one
+// step too many, or this is what it has left.
+pub spec fn Budget.is_kept(self, first: Budget, ran_out: Bool) -> Bool {
+  if ran_out { steps_asked() == max(first.steps_left, 0) + 1 } else { @is_left_of(first) }
+}

@@ -95,11 +95,7 @@ type Waiting = Map<Int, Arrivals>
 // `body` is the line without its total.
 pub fn build(body: [u8], booking: Booking, edit budget: Budget) -> Lattice {
   require not booking.itinerary.is_empty()
-  claim if fails OutOfSteps(_) {
-    (old budget).is_overdrawn()
-  } else {
-    budget.is_left_of(old budget)
-  }
+  claim budget.is_kept(old budget, ran_out: fails OutOfSteps(_))
 
   // It holds each division once, and nothing else.
   claim if succeeds {
@@ -193,11 +189,7 @@ fn link_onward(
   spec here = Place { at, standing }
   proved require here.is_reached(body, booking) and are_all_reached(waiting, body, booking)
   claim are_all_from_before(waiting, from + 1) and are_all_reached(waiting, body, booking)
-  claim if fails OutOfSteps(_) {
-    (old budget).is_overdrawn()
-  } else {
-    budget.is_left_of(old budget)
-  }
+  claim budget.is_kept(old budget, ran_out: fails OutOfSteps(_))
 
   claim if succeeds {
     has_gained(waiting, old waiting, from, here, candidates, body, booking)

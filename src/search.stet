@@ -20,11 +20,7 @@ data Attempt { goal: Goal, links_tried: Size = 0, found_before: Size }
 // the stack of a C thread may be small.
 pub fn matching_divisions(lattice: Lattice, total: Int, edit budget: Budget) -> List<List<Piece>> {
   require total >= 0
-  claim if fails OutOfSteps(_) {
-    (old budget).is_overdrawn()
-  } else {
-    budget.is_left_of(old budget)
-  }
+  claim budget.is_kept(old budget, ran_out: fails OutOfSteps(_))
 
   claim if succeeds {
     every pieces in result { dialect.sum_of(pieces) == total }
