@@ -4,6 +4,7 @@
 must only panic explicitly
 
 import ./src/agreement
+import ./src/assembly { assemble }
 import ./src/blame { Disagreement }
 import ./src/booking { Booking, Details }
 import ./src/budget { Budget, OutOfSteps }
@@ -99,11 +100,12 @@ spec fn Division.is_shown_by(self, found: Reading, itinerary: [Flight]) -> Bool 
 
 // The reading depends on nothing else, so two calls that choose one division return the same.
 spec fn Division.is_assembled_as(self, found: Reading, itinerary: [Flight]) -> Bool {
-  rules.follow(@pieces, itinerary)
+  itinerary.size > 0
+    and rules.follow(@pieces, itinerary)
     and syntax.are_valid(@pieces)
     and syntax.is_code(@total.currency)
-    and reading.assemble(@pieces, @total, itinerary) returns _
-    and reading.assemble(@pieces, @total, itinerary) == found
+    and assemble(@pieces, @total, itinerary) returns _
+    and assemble(@pieces, @total, itinerary) == found
 }
 
 spec fn has_bad_code(flight: Flight) -> Bool {
@@ -342,10 +344,10 @@ export fn explain_with_details(
 
   match divisions {
     [] => fail :wrong_total(total.amount)
-    [only] => reading.assemble(only, total, itinerary)
+    [only] => assemble(only, total, proof_only(itinerary))
     [first, second, ..] => fail :ambiguous(Rivals {
-      first: reading.assemble(first, total, itinerary),
-      second: reading.assemble(second, total, itinerary),
+      first: assemble(first, total, proof_only(itinerary)),
+      second: assemble(second, total, proof_only(itinerary)),
     })
   }
 }

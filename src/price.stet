@@ -3,7 +3,7 @@
 part proofs/price
 
 import ./dialect { Amount, Money }
-import ./reading { Journey, Reading, Surcharge }
+import ./reading { Journey, Reading, Surcharge, times_listed }
 
 // The reading isn't as `explain` returned it. An amount is negative, or covers no flight or one
 // that doesn't exist, or the amounts don't add up to the total. Or a flight isn't listed exactly

@@ -35,10 +35,6 @@ spec fn fares_on(journeys: [Journey], flight: Int) -> Int {
   journeys.sum(journey => first_shares_on(journey, journey.flights.size, flight))
 }
 
-spec fn times_listed(journeys: [Journey], flight: Int) -> Int {
-  journeys.sum(journey => journey.flights.count(each => each == flight))
-}
-
 // A journey charges a flight nothing if it doesn't list it, and one share if it lists it once.
 proof fn journey_charges_its_own(journey: Journey, places: Int, flight: Int) {
   require 0 <= places <= journey.flights.size
