@@ -2,10 +2,12 @@
 
 import ./fareline { BookedFlight, explain, explain_with_details, price_each_flight }
 import ./src/agreement
+import ./src/booking { Booking, Details }
 import ./src/budget { steps_asked }
 import ./src/dialect { Piece }
 import ./src/meaning
 import ./src/price
+import ./src/promises
 import ./src/reading { Reading }
 import ./src/route { Flight }
 
@@ -87,19 +89,20 @@ pub proof fn explained_lines_are_priced(
     is_priced(found, flights.size)
   }
 
-  if explain(line, itinerary, max_steps) returns found { fair_readings_are_priced(found) }
+  if explain(line, itinerary, max_steps) returns found {
+    fair_readings_are_priced(found, line, Booking(itinerary, itinerary.map(_ => Details {})))
+  }
+
   if explain_with_details(line, flights, max_steps) returns found {
-    // Details only choose among readings, so this one is as fair as any other.
-    fair_readings_are_priced(found)
+    spec booking =
+      Booking(flights.map(booked => booked.flight), flights.map(booked => booked.details))
+    fair_readings_are_priced(found, line, booking)
   }
 }
 
-proof fn fair_readings_are_priced(found: Reading) {
-  require found.charged() == found.total.units and found.has_no_negative_amount()
-  require found.pays_once_for_each_flight() and found.ends_no_fare_at_a_connection()
-  require found.lists_flights_in_order()
-  require every extra in found.surcharges { 0 <= extra.flight < found.legs.size }
-  claim is_priced(found, found.legs.size)
+proof fn fair_readings_are_priced(found: Reading, line: [u8], booking: Booking) {
+  require promises.is_fair(found, line, booking)
+  claim is_priced(found, booking.itinerary.size)
 }
 
 spec fn is_priced(found: Reading, flight_count: Int) -> Bool {
