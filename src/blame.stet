@@ -39,7 +39,7 @@ pub fn lattice_or_fault(body: [u8], booking: Booking, edit budget: Budget) -> La
   claim if fails Stuck(stuck) {
     stuck.at <= body.size
       and not has_division(body, booking, 0)
-      and lattice.is_furthest(stuck.at, body, booking.itinerary, booking.allows_q)
+      and lattice.is_furthest(stuck.at, body, booking)
   }
 
   claim if fails Disagreement(fault) {

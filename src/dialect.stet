@@ -59,7 +59,7 @@ pub spec fn are_candidates(found: [Candidate], text: [u8], allows_q: Bool) -> Bo
   }
 }
 
-// A fare named Q is spelled just like a surcharge, so it's only read if `allows_q`.
+// Returns each piece that the text may begin with. `allows_q` says whether a fare may be named Q.
 pub fn candidates(text: [u8], allows_q: Bool) -> List<Candidate> {
   claim are_candidates(result, text, allows_q)
 
@@ -78,8 +78,7 @@ pub fn candidates(text: [u8], allows_q: Bool) -> List<Candidate> {
         == if is_to_come or not may_begin(text, piece, allows_q) { 0 } else { 1 }
     }
 
-    if name_size == 1 and text.starts_with("Q") and not allows_q { continue }
-    if read_fare(text, name_size) is some(fare) { found.push(fare) }
+    if read_fare(text, name_size, allows_q) is some(fare) { found.push(fare) }
   }
 
   found
@@ -141,8 +140,8 @@ spec fn is_not_missed(piece: Piece, text: [u8], found: Candidate?) -> Bool {
   after_piece(text, piece) is none or found?.piece == piece
 }
 
-spec fn is_fare_with(piece: Piece, name_size: Int) -> Bool {
-  piece is :fare(fare) and fare.name.size == name_size
+spec fn is_fare_with(piece: Piece, name_size: Int, allows_q: Bool) -> Bool {
+  piece is :fare(fare) and fare.name.size == name_size and syntax.is_allowed(piece, allows_q)
 }
 
 // Each reader below skips the spaces after what it has read, so none begins at a space.
@@ -236,22 +235,27 @@ fn read_surcharge(text: [u8]) -> Candidate? {
   Candidate { piece: :surcharge(amount), rest }
 }
 
-fn read_fare(text: [u8], name_size: Size) -> Candidate? {
+fn read_fare(text: [u8], name_size: Size, allows_q: Bool) -> Candidate? {
   require name_size <= max_fare_name_size
   claim if result is some(found) {
-    is_fare_with(found.piece, name_size) and is_at_start(found, text)
+    is_fare_with(found.piece, name_size, allows_q) and is_at_start(found, text)
   }
 
   claim every piece: Piece {
-    if is_fare_with(piece, name_size) { is_not_missed(piece, text, result) }
+    if is_fare_with(piece, name_size, allows_q) { is_not_missed(piece, text, result) }
   }
 
   if name_size > text.size { return none }
   name = text[..name_size]
-  if not is_fare_name(name) { return none }
+  if not may_name_a_fare(name, allows_q) { return none }
 
   (amount, rest) = try read_amount(text[name_size..].trim_start())
   Candidate { piece: :fare(Fare { name: try name.utf8(), amount }), rest }
+}
+
+// A fare named Q is spelled just like a surcharge, so it's only read where the booking allows it.
+fn may_name_a_fare(name: [u8], allows_q: Bool) -> Bool {
+  is_fare_name(name) and (allows_q or name != "Q")
 }
 
 // A fare needn't have a name.

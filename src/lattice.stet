@@ -7,7 +7,6 @@ import ./agreement
 import ./booking { Booking, Standing, accepts_just_what_agrees, standing_after }
 import ./budget { Budget, OutOfSteps }
 import ./dialect { Candidate, Piece }
-import ./route { Flight }
 import ./rules
 import ./syntax
 
@@ -61,22 +60,24 @@ pub spec fn is_division(pieces: [Piece], body: [u8], booking: Booking) -> Bool {
     and agreement.agree(pieces, booking.details)
 }
 
-// The offset after these pieces, if the body begins with them and the rules allow that.
-spec fn offset_after(pieces: [Piece], body: [u8], itinerary: [Flight], allows_q: Bool) -> Int? {
-  if not syntax.are_valid(pieces) or not syntax.are_allowed(pieces, allows_q) { return none }
-  if not rules.may_begin_line(pieces, itinerary) { return none }
+// The offset after these pieces, if the body begins with them and the rules allow that. It doesn't
+// ask whether they agree with the details.
+spec fn offset_after(pieces: [Piece], body: [u8], booking: Booking) -> Int? {
+  if not syntax.are_valid(pieces) or not syntax.are_allowed(pieces, booking.allows_q) {
+    return none
+  }
+
+  if not rules.may_begin_line(pieces, booking.itinerary) { return none }
   rest = try syntax.after_words(syntax.after_spaces(body), syntax.words_of_all(pieces))
   body.size - rest.size
 }
 
 // Whether the body can be read up to this offset, and no further.
-pub spec fn is_furthest(at: Int, body: [u8], itinerary: [Flight], allows_q: Bool) -> Bool {
+pub spec fn is_furthest(at: Int, body: [u8], booking: Booking) -> Bool {
   opaque
 
-  (any pieces: List<Piece> { offset_after(pieces, body, itinerary, allows_q) == at })
-    and every pieces: List<Piece> {
-      (offset_after(pieces, body, itinerary, allows_q) else 0) <= at
-    }
+  (any pieces: List<Piece> { offset_after(pieces, body, booking) == at })
+    and every pieces: List<Piece> { (offset_after(pieces, body, booking) else 0) <= at }
 }
 
 spec fn one_if(condition: Bool) -> Int {
@@ -109,7 +110,7 @@ pub fn build(body: [u8], booking: Booking, edit budget: Budget) -> Lattice {
   }
 
   claim if fails Stuck(stuck) and agreement.are_blank(booking.details) {
-    is_furthest(stuck.at, body, booking.itinerary, booking.allows_q)
+    is_furthest(stuck.at, body, booking)
   }
 
   claim if succeeds {

@@ -130,8 +130,7 @@ spec fn is_unreadable_at(at: Int, line: [u8], booking: Booking) -> Bool {
   at < line.size
     and (every division: Division { not division.fits(line, booking) })
     and any cut in 0..=line.size {
-      syntax.has_total_at(line, cut)
-        and lattice.is_furthest(at, line[..cut], booking.itinerary, booking.allows_q)
+      syntax.has_total_at(line, cut) and lattice.is_furthest(at, line[..cut], booking)
     }
 }
 

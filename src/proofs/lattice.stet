@@ -410,15 +410,12 @@ proof fn last_place_is_furthest(
   require is_finished(places, nodes, last_links, body, booking), places.size <= 1 << 48
   require places.last()?.at == at
   require every place in places { place.is_reached(body, booking) and place.at <= at }
-  claim if agreement.are_blank(booking.details) {
-    is_furthest(at, body, booking.itinerary, booking.allows_q)
-  }
+  claim if agreement.are_blank(booking.details) { is_furthest(at, body, booking) }
 
   if not agreement.are_blank(booking.details) { return }
   prove every pieces: List<Piece> {
-    offset_after(pieces, body, booking.itinerary, booking.allows_q)
-        == place_after(pieces, body, booking)?.at
-      and (offset_after(pieces, body, booking.itinerary, booking.allows_q) else 0) <= at
+    offset_after(pieces, body, booking) == place_after(pieces, body, booking)?.at
+      and (offset_after(pieces, body, booking) else 0) <= at
   } by {
     place_follows_text_and_route(pieces, body, booking)
     accepts_just_what_agrees(pieces, booking)
