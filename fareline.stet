@@ -5,7 +5,7 @@ must only panic explicitly
 
 import ./src/assembly { assemble }
 import ./src/blame { Disagreement }
-import ./src/booking { Booking, Details }
+import ./src/booking { BookedFlight, Booking }
 import ./src/budget { Budget, OutOfSteps }
 import ./src/dialect { Amount }
 import ./src/lattice { Stuck }
@@ -19,9 +19,6 @@ import ./src/search
 
 // A value for `max_steps`. A line that takes them all may cost about a second.
 export const default_max_steps = 1_000_000
-
-// One flight of the itinerary, and what the booking knows of it.
-pub data BookedFlight { flight: Flight, details: Details = Details {} }
 
 // Two readings that both pass. There may be more.
 pub data Rivals { first: Reading, second: Reading }
@@ -71,7 +68,7 @@ export fn explain(line: [u8], itinerary: [Flight], max_steps: Int = default_max_
   claim terminates
   claim never panics
 
-  spec booking = Booking(itinerary, itinerary.map(_ => Details {}))
+  spec booking = Booking(itinerary.map(flight => BookedFlight { flight }))
   claim if succeeds { promises.is_right_reading(result, line, booking) }
   claim if fails problem { promises.is_right_problem(problem, line, booking) }
   claim not (fails :bad_detail(_) or fails :disagreement(_))
@@ -91,25 +88,24 @@ export fn explain_with_details(
   claim terminates
   claim never panics
 
-  spec booking =
-    Booking(flights.map(booked => booked.flight), flights.map(booked => booked.details))
-  claim if succeeds { promises.is_right_reading(result, line, booking) }
-  claim if fails problem { promises.is_right_problem(problem, line, booking) }
+  claim if succeeds { promises.is_right_reading(result, line, Booking(flights)) }
+  claim if fails problem { promises.is_right_problem(problem, line, Booking(flights)) }
 
-  itinerary = flights.map(booked => booked.flight)
-  details = flights.map(booked => booked.details)
-  if itinerary.is_empty() { fail :no_flights }
-  if itinerary.find_where(flight => not flight.has_valid_codes()) is some(index) {
+  if flights.is_empty() { fail :no_flights }
+  if flights.find_where(booked => not booked.flight.has_valid_codes()) is some(index) {
     fail :bad_flight(index)
   }
 
-  if details.find_where(given => not given.is_valid()) is some(index) { fail :bad_detail(index) }
+  if flights.find_where(booked => not booked.details.is_valid()) is some(index) {
+    fail :bad_detail(index)
+  }
 
+  booking = Booking(flights)
   (body, total) = dialect.cut_total(line) else fail :no_total
   var budget = Budget(max_steps)
   divisions = {
     search.matching_divisions(
-      blame.lattice_or_fault(body, Booking(itinerary, details), edit budget),
+      blame.lattice_or_fault(body, booking, edit budget),
       total.amount.units,
       edit budget,
     )
@@ -121,13 +117,14 @@ export fn explain_with_details(
     }
   }
 
+  spec itinerary = booking.itinerary()
   prove every pieces in divisions { Division { pieces, total }.passes(line, booking) }
   prove every pieces in divisions {
     every shown: Reading {
-      if meaning.lists(shown, pieces, itinerary) { shown.agrees_with(details) }
+      if meaning.lists(shown, pieces, itinerary) { shown.agrees_with(booking.details()) }
     }
   } by {
-    meaning.agrees_as_its_pieces_do(shown, pieces, itinerary, details)
+    meaning.agrees_as_its_pieces_do(shown, pieces, itinerary, booking.details())
   }
 
   match divisions {

@@ -1,8 +1,8 @@
 // Claims about the library that are kept off its exports.
 
-import ./fareline { BookedFlight, explain, explain_with_details, price_each_flight }
+import ./fareline { explain, explain_with_details, price_each_flight }
 import ./src/agreement
-import ./src/booking { Booking, Details }
+import ./src/booking { BookedFlight, Booking }
 import ./src/budget { steps_asked }
 import ./src/dialect { Piece }
 import ./src/meaning
@@ -36,9 +36,9 @@ pub fn details_keep_to_the_steps(line: [u8], flights: [BookedFlight], max_steps:
 }
 
 pub proof fn no_details_change_nothing(line: [u8], flights: [BookedFlight], max_steps: Int) {
-  require agreement.are_blank(flights.map(booked => booked.details))
+  require agreement.are_blank(Booking(flights).details())
 
-  spec itinerary = flights.map(booked => booked.flight)
+  spec itinerary = Booking(flights).itinerary()
   claim if explain(line, itinerary, max_steps) returns found {
     explain_with_details(line, flights, max_steps) == found
   }
@@ -59,8 +59,8 @@ pub proof fn agreeing_details_keep_the_reading(
   max_steps: Int,
   other_max_steps: Int,
 ) {
-  spec itinerary = flights.map(booked => booked.flight)
-  spec details = flights.map(booked => booked.details)
+  spec itinerary = Booking(flights).itinerary()
+  spec details = Booking(flights).details()
 
   require if explain(line, itinerary, max_steps) returns plain { plain == found } else { false }
   require found.agrees_with(details), not agreement.give_the_name_q(details)
@@ -90,19 +90,17 @@ pub proof fn explained_lines_are_priced(
   }
 
   if explain(line, itinerary, max_steps) returns found {
-    fair_readings_are_priced(found, line, Booking(itinerary, itinerary.map(_ => Details {})))
+    fair_readings_are_priced(found, line, Booking(itinerary.map(flight => BookedFlight { flight })))
   }
 
   if explain_with_details(line, flights, max_steps) returns found {
-    spec booking =
-      Booking(flights.map(booked => booked.flight), flights.map(booked => booked.details))
-    fair_readings_are_priced(found, line, booking)
+    fair_readings_are_priced(found, line, Booking(flights))
   }
 }
 
 proof fn fair_readings_are_priced(found: Reading, line: [u8], booking: Booking) {
   require promises.is_fair(found, line, booking)
-  claim is_priced(found, booking.itinerary.size)
+  claim is_priced(found, booking.itinerary().size)
 }
 
 spec fn is_priced(found: Reading, flight_count: Int) -> Bool {

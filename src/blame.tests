@@ -1,8 +1,8 @@
-import ./helpers { details, itinerary }
+import ./helpers { book, details, itinerary }
 
 fn lattice_of(body: Str, route: Str, given: Str, max_steps: Int = 1000) -> Lattice {
   var budget = Budget(max_steps)
-  lattice_or_fault(body, Booking(itinerary(route), details(given)), edit budget)
+  lattice_or_fault(body, Booking(book(itinerary(route), details(given))), edit budget)
 }
 
 test "the flight at fault is found wherever it is" {

@@ -1,11 +1,11 @@
-import ./helpers { itinerary, pieces }
+import ./helpers { book, itinerary, pieces }
 
 fn agrees(line: Str, route: Str, given: Str) -> Bool {
-  (flights, details) = (itinerary(route), helpers.details(given))
-  booking = Booking(flights, details)
+  flights = book(itinerary(route), helpers.details(given))
+  booking = Booking(flights)
   var standing = Standing.start()
   for piece in pieces(line) { standing = standing.after(piece, booking) else return false }
-  standing.progress.is_complete(flights)
+  standing.progress.is_complete(booking)
 }
 
 test "a flight is shown with one of the carriers that it's given" {

@@ -1,6 +1,6 @@
 // Short ways for tests to write itineraries, details and pieces.
 
-import ./booking { Details }
+import ./booking { BookedFlight, Details }
 import ./dialect { City, Piece }
 import ./route { Flight }
 
@@ -31,6 +31,13 @@ pub fn details(text: Str) -> List<Details> {
   }
 
   all
+}
+
+// Pairs each flight with its details. Nothing is known of any flights after the last of those.
+pub fn book(flights: [Flight], known: [Details]) -> List<BookedFlight> {
+  List.filled_by(flights.size, i => {
+    BookedFlight { flight: flights[i], details: known.get(i) else Details {} }
+  })
 }
 
 // Reads pieces that have commas between them, as in "LON, BA NYC, Y 1.00".

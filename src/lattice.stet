@@ -56,8 +56,8 @@ pub spec fn Lattice.times_held(self, pieces: [Piece]) -> Int { @ways(@nodes.size
 pub spec fn is_division(pieces: [Piece], body: [u8], booking: Booking) -> Bool {
   syntax.spells(body, pieces)
     and syntax.are_allowed(pieces, booking.allows_q)
-    and rules.follow(pieces, booking.itinerary)
-    and agreement.agree(pieces, booking.details)
+    and rules.follow(pieces, booking.itinerary())
+    and agreement.agree(pieces, booking.details())
 }
 
 // The offset after these pieces, if the body begins with them and the rules allow that. It doesn't
@@ -67,7 +67,7 @@ spec fn offset_after(pieces: [Piece], body: [u8], booking: Booking) -> Int? {
     return none
   }
 
-  if not rules.may_begin_line(pieces, booking.itinerary) { return none }
+  if not rules.may_begin_line(pieces, booking.itinerary()) { return none }
   rest = try syntax.after_words(syntax.after_spaces(body), syntax.words_of_all(pieces))
   body.size - rest.size
 }
@@ -95,7 +95,7 @@ type Waiting = Map<Int, Arrivals>
 
 // `body` is the line without its total.
 pub fn build(body: [u8], booking: Booking, edit budget: Budget) -> Lattice {
-  require not booking.itinerary.is_empty()
+  proved require booking.itinerary().size > 0
   claim budget.is_kept(old budget, ran_out: fails OutOfSteps(_))
 
   // It holds each division once, and nothing else.
@@ -109,7 +109,7 @@ pub fn build(body: [u8], booking: Booking, edit budget: Budget) -> Lattice {
     stuck.at <= body.size and every pieces: List<Piece> { not is_division(pieces, body, booking) }
   }
 
-  claim if fails Stuck(stuck) and agreement.are_blank(booking.details) {
+  claim if fails Stuck(stuck) and agreement.are_blank(booking.details()) {
     is_furthest(stuck.at, body, booking)
   }
 
@@ -146,9 +146,7 @@ pub fn build(body: [u8], booking: Booking, edit budget: Budget) -> Lattice {
       invariant every place in places { place.is_reached(body, booking) and place.at <= at }
       invariant _rest.size() == arrivals.size or places.last()?.at == at
 
-      if at == body.size and standing.progress.is_complete(booking.itinerary) {
-        last_links.extend(links)
-      }
+      if at == body.size and standing.progress.is_complete(booking) { last_links.extend(links) }
 
       prove Place { at, standing }.is_reached(body, booking)
       link_onward(edit waiting, nodes.size, at, standing, candidates, body, booking, edit budget)

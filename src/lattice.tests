@@ -1,9 +1,9 @@
 import ./budget { OutOfSteps }
-import ./helpers { itinerary }
+import ./helpers { book, itinerary }
 
 fn lattice_of(body: Str, route: Str, max_steps: Int = 1000, given: Str = "") -> Lattice {
   var budget = Budget(max_steps)
-  build(body, Booking(itinerary(route), helpers.details(given)), edit budget)
+  build(body, Booking(book(itinerary(route), helpers.details(given))), edit budget)
 }
 
 fn Lattice.path_count(self) -> Int {

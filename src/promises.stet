@@ -41,14 +41,14 @@ pub spec fn is_right_problem(problem: Problem, line: [u8], booking: Booking) -> 
 pub spec fn is_fair(found: Reading, line: [u8], booking: Booking) -> Bool {
   found.charged() == found.total.units
     and found.has_no_negative_amount()
-    and found.follows(booking.itinerary)
+    and found.follows(booking.itinerary())
     and found.pays_once_for_each_flight()
     and found.lists_flights_in_order()
     and found.ends_no_fare_at_a_connection()
-    and found.shows_each_gap(booking.itinerary)
-    and found.agrees_with(booking.details)
+    and found.shows_each_gap(booking.itinerary())
+    and found.agrees_with(booking.details())
     and syntax.without_spaces(found.spaced_line.bytes) == syntax.without_spaces(line)
-    and every extra in found.surcharges { 0 <= extra.flight < booking.itinerary.size }
+    and every extra in found.surcharges { 0 <= extra.flight < booking.itinerary().size }
 }
 
 // One way to read a whole line.
@@ -63,19 +63,19 @@ pub spec fn Division.is_spelled_by(self, text: [u8]) -> Bool {
 spec fn Division.fits(self, line: [u8], booking: Booking) -> Bool {
   @is_spelled_by(line)
     and syntax.are_allowed(@pieces, booking.allows_q)
-    and rules.follow(@pieces, booking.itinerary)
+    and rules.follow(@pieces, booking.itinerary())
 }
 
 // It fits, and agrees with the details of the first `count` flights.
 spec fn Division.agrees_up_to(self, count: Int, line: [u8], booking: Booking) -> Bool {
-  0 <= count <= booking.details.size
+  0 <= count <= booking.details().size
     and @fits(line, booking)
-    and agreement.agree(@pieces, booking.details[..count])
+    and agreement.agree(@pieces, booking.details()[..count])
 }
 
 // It fits, and agrees with all the details.
 spec fn Division.agrees(self, line: [u8], booking: Booking) -> Bool {
-  @fits(line, booking) and agreement.agree(@pieces, booking.details)
+  @fits(line, booking) and agreement.agree(@pieces, booking.details())
 }
 
 // It fits and agrees, and its amounts add up to its total.
@@ -84,7 +84,7 @@ pub spec fn Division.passes(self, line: [u8], booking: Booking) -> Bool {
 }
 
 spec fn Division.is_shown_by(self, found: Reading, booking: Booking) -> Bool {
-  meaning.lists(found, @pieces, booking.itinerary)
+  meaning.lists(found, @pieces, booking.itinerary())
     and found.currency == @total.currency
     and found.total == @total.amount
     and @is_spelled_by(found.spaced_line.bytes)
@@ -92,19 +92,19 @@ spec fn Division.is_shown_by(self, found: Reading, booking: Booking) -> Bool {
 
 // The reading depends on nothing else, so two calls that choose one division return the same.
 spec fn Division.is_assembled_as(self, found: Reading, booking: Booking) -> Bool {
-  booking.itinerary.size > 0
-    and rules.follow(@pieces, booking.itinerary)
+  booking.itinerary().size > 0
+    and rules.follow(@pieces, booking.itinerary())
     and syntax.are_valid(@pieces)
     and syntax.is_code(@total.currency)
-    and assemble(@pieces, @total, booking.itinerary) returns _
-    and assemble(@pieces, @total, booking.itinerary) == found
+    and assemble(@pieces, @total, booking.itinerary()) returns _
+    and assemble(@pieces, @total, booking.itinerary()) == found
 }
 
 // The first thing that's wrong with the booking itself.
 spec fn flaw_in(booking: Booking) -> Problem? {
-  if booking.itinerary.size == 0 { return :no_flights }
-  if booking.itinerary.find_where(has_bad_code) is some(index) { return :bad_flight(index) }
-  if booking.details.find_where(has_bad_detail) is some(index) { return :bad_detail(index) }
+  if booking.itinerary().size == 0 { return :no_flights }
+  if booking.itinerary().find_where(has_bad_code) is some(index) { return :bad_flight(index) }
+  if booking.details().find_where(has_bad_detail) is some(index) { return :bad_detail(index) }
   none
 }
 
@@ -136,7 +136,7 @@ spec fn is_unreadable_at(at: Int, line: [u8], booking: Booking) -> Bool {
 
 // Some division agrees up to this flight, and none agrees with this flight too.
 spec fn first_disagrees(flight: Int, line: [u8], booking: Booking) -> Bool {
-  flight < booking.itinerary.size
+  flight < booking.details().size
     and (any division: Division { division.agrees_up_to(flight, line, booking) })
     and every division: Division { not division.agrees_up_to(flight + 1, line, booking) }
 }

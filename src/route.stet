@@ -2,6 +2,7 @@
 
 part proofs/route
 
+import ./booking { Booking }
 import ./dialect { City, Crossing, Hop, Piece }
 import ./rules
 
@@ -34,11 +35,11 @@ pub type Progress {
 pub fn Progress.start() -> Progress { Progress {} }
 
 // Returns the progress after one more piece, or none if that piece can't come next.
-pub fn Progress.after(self, piece: Piece, itinerary: [Flight]) -> Progress? {
+pub fn Progress.after(self, piece: Piece, booking: Booking) -> Progress? {
   next = try match piece {
-    :origin(city) => @after_origin(city, itinerary)
-    :flight(hop) => @after_flight(hop, itinerary)
-    :gap(crossing) => @after_gap(crossing, itinerary)
+    :origin(city) => @after_origin(city, booking)
+    :flight(hop) => @after_flight(hop, booking)
+    :gap(crossing) => @after_gap(crossing, booking)
     :surcharge(_) => if @may_surcharge { self } else { none }
     :fare(_) => @after_fare()
     :open_side_trip => @after_opening()
@@ -49,38 +50,38 @@ pub fn Progress.after(self, piece: Piece, itinerary: [Flight]) -> Progress? {
 }
 
 // Returns whether the line may end here, with every flight flown and paid for.
-pub fn Progress.is_complete(self, itinerary: [Flight]) -> Bool {
-  @flown == itinerary.size and @journey is :not_begun and @fork is none
+pub fn Progress.is_complete(self, booking: Booking) -> Bool {
+  @flown == booking.flight_count() and @journey is :not_begun and @fork is none
 }
 
-pub spec fn progress_after(pieces: [Piece], itinerary: [Flight]) -> Progress? {
+pub spec fn progress_after(pieces: [Piece], booking: Booking) -> Progress? {
   last = pieces.last() else return Progress.start()
-  (try progress_after(pieces[..pieces.size - 1], itinerary)).after(last, itinerary)
+  (try progress_after(pieces[..pieces.size - 1], booking)).after(last, booking)
 }
 
 // Taking the pieces one at a time accepts just the lines that the rules do.
-pub proof fn agrees_with_the_rules(pieces: [Piece], itinerary: [Flight]) {
-  claim rules.follow(pieces, itinerary)
-    == (progress_after(pieces, itinerary) is some(progress) and progress.is_complete(itinerary))
+pub proof fn agrees_with_the_rules(pieces: [Piece], booking: Booking) {
+  claim rules.follow(pieces, booking.itinerary())
+    == (progress_after(pieces, booking) is some(progress) and progress.is_complete(booking))
 
-  steps_keep_the_rules(pieces, itinerary)
+  steps_keep_the_rules(pieces, booking)
 }
 
-fn Progress.after_origin(self, city: City, itinerary: [Flight]) -> Progress? {
-  first = try itinerary.first()
+fn Progress.after_origin(self, city: City, booking: Booking) -> Progress? {
+  first = try booking.flight(0)
   if @city is not none or city != first.from { return none }
   Progress { ..self, city }
 }
 
-fn Progress.after_flight(self, hop: Hop, itinerary: [Flight]) -> Progress? {
-  flight = try itinerary.get(@flown)
+fn Progress.after_flight(self, hop: Hop, booking: Booking) -> Progress? {
+  flight = try booking.flight(@flown)
   if @city != flight.from or hop.to != flight.to { return none }
   journey: Stage = if hop.is_connection { :must_fly_on } else { :may_end }
   Progress { ..self, city: hop.to, flown: @flown + 1, journey }
 }
 
-fn Progress.after_gap(self, crossing: Crossing, itinerary: [Flight]) -> Progress? {
-  next = try itinerary.get(@flown)
+fn Progress.after_gap(self, crossing: Crossing, booking: Booking) -> Progress? {
+  next = try booking.flight(@flown)
   if crossing.to == (try @city) or crossing.to != next.from { return none }
   if crossing.is_in_fare == (@journey is :not_begun) { return none }
   journey: Stage = if crossing.is_in_fare { :must_fly_on } else { :not_begun }

@@ -1,10 +1,11 @@
-import ./helpers { itinerary, pieces }
+import ./helpers { book, itinerary, pieces }
 
 fn fits(line: Str, route: Str) -> Bool {
-  flights = itinerary(route)
+  flights = book(itinerary(route), [])
+  booking = Booking(flights)
   var progress = Progress.start()
-  for piece in pieces(line) { progress = progress.after(piece, flights) else return false }
-  progress.is_complete(flights)
+  for piece in pieces(line) { progress = progress.after(piece, booking) else return false }
+  progress.is_complete(booking)
 }
 
 test "the cities are the itinerary's, all of them and in order" {

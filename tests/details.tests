@@ -1,16 +1,13 @@
 // Checks lines against a booking's fare names and carriers.
 
 import ../fareline {
-  BookedFlight, default_max_steps, explain, explain_with_details, price_each_flight,
-  wrap_for_receipt,
+  default_max_steps, explain, explain_with_details, price_each_flight, wrap_for_receipt,
 }
-import ../src/helpers { details, itinerary }
+import ../src/helpers { book, details, itinerary }
 import ../src/reading { Reading }
 
 fn explained(line: Str, route: Str, given: Str, max_steps: Int = default_max_steps) -> Reading {
-  (flights, known) = (itinerary(route), details(given))
-  booked = List.filled_by(flights.size, i => BookedFlight { flight: flights[i], details: known[i] })
-  explain_with_details(line, booked, max_steps)
+  explain_with_details(line, book(itinerary(route), details(given)), max_steps)
 }
 
 fn rivals(line: Str, route: Str, given: Str) -> List<Text> {

@@ -1,11 +1,9 @@
 // Tries the library on made-up tickets, whose codes and names are chosen to look like each other.
 
 import random { Rng }
-import ../fareline {
-  BookedFlight, explain, explain_with_details, price_each_flight, wrap_for_receipt,
-}
+import ../fareline { explain, explain_with_details, price_each_flight, wrap_for_receipt }
 import ../src/booking { Details }
-import ../src/helpers { city }
+import ../src/helpers { book, city }
 import ../src/reading { Reading }
 import ../src/route { Flight }
 import ./model { decimal }
@@ -173,10 +171,6 @@ fn make_details(edit rng: Rng, readings: [Reading], ticket: Ticket) -> List<Deta
   }
 
   details
-}
-
-fn book(flights: [Flight], details: [Details]) -> List<BookedFlight> {
-  List.filled_by(flights.size, i => BookedFlight { flight: flights[i], details: details[i] })
 }
 
 test "it agrees with the model, with right details and wrong ones" (seed: Int) {

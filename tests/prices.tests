@@ -1,10 +1,9 @@
 // Checks the price of each flight.
 
-import ../fareline { BookedFlight, explain, explain_with_details, price_each_flight }
+import ../fareline { explain, explain_with_details, price_each_flight }
 import ../src/dialect { Money }
-import ../src/helpers { itinerary }
+import ../src/helpers { book, details, itinerary }
 import ../src/price { BadReading }
-import ../src/booking { Details }
 
 fn prices(line: Str, route: Str) -> Text {
   price_each_flight(explain(line, itinerary(route))).map(price => "{price}").join(" ")
@@ -32,12 +31,7 @@ test "a flight that costs nothing still has a price" {
 
 test "a line that's settled by a fare's name has prices too" {
   line = "LONBANYCY1375.00BALONY1375.00USD1750.00END"
-  flights = itinerary("LON-NYC-LON")
-  found = explain_with_details(line, [
-    BookedFlight { flight: flights[0], details: Details { fare_name: "Y1".bytes } },
-    BookedFlight { flight: flights[1] },
-  ])
-
+  found = explain_with_details(line, book(itinerary("LON-NYC-LON"), details("Y1 :")))
   expect price_each_flight(found) == [375.00, 1375.00]
 }
 

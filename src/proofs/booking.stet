@@ -32,26 +32,26 @@ proof fn none_awaits_between_journeys(pieces: [Piece], trip: Int, itinerary: [Fl
 
 // So it's safe to refuse a flight for its name before its fare has come.
 proof fn a_clash_is_never_mended(before: [Piece], piece: Piece, booking: Booking) {
-  require rules.may_begin_line(before, booking.itinerary)
-  require rules.may_come_next(before, piece, booking.itinerary)
-  claim may_yet_agree(before, booking.details)
-    or not may_yet_agree(before + [piece], booking.details)
+  require rules.may_begin_line(before, booking.itinerary())
+  require rules.may_come_next(before, piece, booking.itinerary())
+  claim may_yet_agree(before, booking.details())
+    or not may_yet_agree(before + [piece], booking.details())
 
-  none_awaits_between_journeys(before, rules.trip(before), booking.itinerary)
+  none_awaits_between_journeys(before, rules.trip(before), booking.itinerary())
 }
 
 proof fn step_keeps_agreement(standing: Standing, before: [Piece], piece: Piece, booking: Booking) {
-  require standing.sums_up(before, booking.details), may_yet_agree(before, booking.details)
+  require standing.sums_up(before, booking.details()), may_yet_agree(before, booking.details())
   require standing.progress.flown == rules.flight_count(before)
-  require standing.progress.after(piece, booking.itinerary) is not none
-  require rules.may_come_next(before, piece, booking.itinerary)
+  require standing.progress.after(piece, booking) is not none
+  require rules.may_come_next(before, piece, booking.itinerary())
   claim (standing.after(piece, booking) is not none)
-      == may_yet_agree(before + [piece], booking.details) by {
+      == may_yet_agree(before + [piece], booking.details()) by {
     cases piece
   }
 
   claim if standing.after(piece, booking) is some(next) {
-    next.sums_up(before + [piece], booking.details)
+    next.sums_up(before + [piece], booking.details())
   } by {
     cases piece
   }
@@ -61,17 +61,18 @@ proof fn step_keeps_agreement(standing: Standing, before: [Piece], piece: Piece,
 
 proof fn steps_keep_agreement(pieces: [Piece], booking: Booking) {
   claim (standing_after(pieces, booking) is not none)
-    == (rules.may_begin_line(pieces, booking.itinerary) and may_yet_agree(pieces, booking.details))
+    == (rules.may_begin_line(pieces, booking.itinerary())
+      and may_yet_agree(pieces, booking.details()))
   claim if standing_after(pieces, booking) is some(standing) {
-    route.progress_after(pieces, booking.itinerary) == standing.progress
-      and standing.sums_up(pieces, booking.details)
+    route.progress_after(pieces, booking) == standing.progress
+      and standing.sums_up(pieces, booking.details())
   }
 
   if pieces.last() is some(last) {
     spec before = pieces[..pieces.size - 1]
     steps_keep_agreement(before, booking)
-    route.steps_keep_the_rules(before, booking.itinerary)
-    if rules.may_begin_line(pieces, booking.itinerary) {
+    route.steps_keep_the_rules(before, booking)
+    if rules.may_begin_line(pieces, booking.itinerary()) {
       a_clash_is_never_mended(before, last, booking)
       if standing_after(before, booking) is some(standing) {
         step_keeps_agreement(standing, before, last, booking)

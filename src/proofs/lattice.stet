@@ -18,7 +18,7 @@ spec fn Place.after(self, piece: Piece, body: [u8], booking: Booking) -> Place? 
 }
 
 spec fn Place.is_end(self, body: [u8], booking: Booking) -> Bool {
-  @at == body.size and @standing.progress.is_complete(booking.itinerary)
+  @at == body.size and @standing.progress.is_complete(booking)
 }
 
 // Where a link leads, if it's from one of these places and its piece may come next there.
@@ -261,7 +261,7 @@ proof fn division_has_a_last_link(
   booking: Booking,
 ) {
   require is_finished(places, nodes, last_links, body, booking), places.size <= 1 << 48
-  require booking.itinerary.size > 0, is_division(pieces, body, booking)
+  require booking.itinerary().size > 0, is_division(pieces, body, booking)
   claim last_links.size > 0
 
   division_ends_at_the_end(pieces, body, booking)
@@ -312,7 +312,7 @@ proof fn one_way_to_each_place(
 ) {
   require lattice.stands_for(places, body, booking),
     0 <= node <= places.size,
-    booking.itinerary.size > 0
+    booking.itinerary().size > 0
   decreases pieces.size
   claim lattice.ways(node, pieces, 0) == one_if(
     place_after(pieces, body, booking) is some(place)
@@ -346,7 +346,7 @@ proof fn one_way_to_each_place(
 }
 
 proof fn holds_each_division(lattice: Lattice, places: [Place], body: [u8], booking: Booking) {
-  require lattice.stands_for(places, body, booking), booking.itinerary.size > 0
+  require lattice.stands_for(places, body, booking), booking.itinerary().size > 0
   claim every pieces: List<Piece> {
     lattice.times_held(pieces) == one_if(is_division(pieces, body, booking))
   } by {
@@ -410,9 +410,9 @@ proof fn last_place_is_furthest(
   require is_finished(places, nodes, last_links, body, booking), places.size <= 1 << 48
   require places.last()?.at == at
   require every place in places { place.is_reached(body, booking) and place.at <= at }
-  claim if agreement.are_blank(booking.details) { is_furthest(at, body, booking) }
+  claim if agreement.are_blank(booking.details()) { is_furthest(at, body, booking) }
 
-  if not agreement.are_blank(booking.details) { return }
+  if not agreement.are_blank(booking.details()) { return }
   prove every pieces: List<Piece> {
     offset_after(pieces, body, booking) == place_after(pieces, body, booking)?.at
       and (offset_after(pieces, body, booking) else 0) <= at
