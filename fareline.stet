@@ -5,7 +5,7 @@ must only panic explicitly
 
 import ./src/assembly { assemble }
 import ./src/blame { Disagreement }
-import ./src/booking { BookedFlight, Booking }
+import ./src/booking { BookedFlight, Booking, Flight }
 import ./src/budget { Budget, OutOfSteps }
 import ./src/dialect { Amount }
 import ./src/lattice { Stuck }
@@ -14,7 +14,6 @@ import ./src/price { BadReading }
 import ./src/promises { Division }
 import ./src/reading { Reading }
 import ./src/receipt { TooNarrow }
-import ./src/route { Flight }
 import ./src/search
 
 // A value for `max_steps`. A line that takes them all may cost about a second.

@@ -2,14 +2,13 @@
 
 import ./fareline { explain, explain_with_details, price_each_flight }
 import ./src/agreement
-import ./src/booking { BookedFlight, Booking }
+import ./src/booking { BookedFlight, Booking, Flight }
 import ./src/budget { steps_asked }
 import ./src/dialect { Piece }
 import ./src/meaning
 import ./src/price
 import ./src/promises
 import ./src/reading { Reading }
-import ./src/route { Flight }
 
 // `explain` gives up only when it has taken all its steps, and never takes more. On `explain`
 // itself, a claim about calls makes Stet wrongly write in the C header that all its claims are

@@ -1,5 +1,5 @@
 // When pieces agree with a booking's details, for claims to use. It follows README.md, and judges
-// each fare by all the flights that it covers. It shares no code with booking.stet.
+// each fare by all the flights that it covers. It shares no code with standing.stet.
 
 import ./booking { Details }
 import ./dialect { Carrier, Piece }

@@ -2,11 +2,11 @@
 
 part proofs/assembly
 
+import ./booking { Flight }
 import ./dialect { City, Crossing, Fare, Hop, Piece, Total }
 import ./meaning
 import ./reading { Gap, Journey, Leg, Reading, Surcharge, times_listed }
 import ./receipt
-import ./route { Flight }
 import ./rules
 import ./syntax
 

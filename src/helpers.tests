@@ -1,8 +1,7 @@
 // Short ways for tests to write itineraries, details and pieces.
 
-import ./booking { BookedFlight, Details }
+import ./booking { BookedFlight, Details, Flight }
 import ./dialect { City, Piece }
-import ./route { Flight }
 
 pub fn city(code: Str) -> City { [code[0], code[1], code[2]] }
 

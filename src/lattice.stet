@@ -4,10 +4,11 @@
 part proofs/lattice
 
 import ./agreement
-import ./booking { Booking, Standing, accepts_just_what_agrees, standing_after }
+import ./booking { Booking }
 import ./budget { Budget, OutOfSteps }
 import ./dialect { Candidate, Piece }
 import ./rules
+import ./standing { Standing, accepts_just_what_agrees, standing_after }
 import ./syntax
 
 // A piece, and the earlier node that it follows.

@@ -1,10 +1,9 @@
 // What a reading has to say about the pieces of its line, for claims to use.
 
 import ./agreement
-import ./booking { Details }
+import ./booking { Details, Flight }
 import ./dialect { Piece }
 import ./reading { Reading }
-import ./route { Flight }
 import ./rules
 
 // Whether the reading has an entry for each piece, in order, and no others.

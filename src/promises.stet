@@ -3,12 +3,11 @@
 import ../fareline { Problem, Rivals }
 import ./agreement
 import ./assembly { assemble }
-import ./booking { Booking, Details }
+import ./booking { Booking, Details, Flight }
 import ./dialect { Amount, Piece, Total }
 import ./lattice
 import ./meaning
 import ./reading { Reading }
-import ./route { Flight }
 import ./rules
 import ./syntax
 

@@ -3,9 +3,8 @@
 // A backend may change a reading and pass it back, and a value outside its type's range would abort
 // the backend. So indexes and amounts have no range here, and assembly.stet claims their limits.
 
-import ./booking { Details }
+import ./booking { Details, Flight }
 import ./dialect { Carrier, City, Currency, Money }
-import ./route { Flight }
 
 // A flight, as the line gives it. At a connection the passenger only changes planes.
 pub data Leg { carrier: Carrier, from: City, to: City, is_connection: Bool }

@@ -6,12 +6,6 @@ import ./booking { Booking }
 import ./dialect { City, Crossing, Hop, Piece }
 import ./rules
 
-// One flight of the itinerary. If it leaves from somewhere other than where the last one landed,
-// the passenger goes there overland.
-pub data Flight { from: City, to: City }
-
-pub fn Flight.has_valid_codes(self) -> Bool { dialect.is_code(@from) and dialect.is_code(@to) }
-
 // How far the current journey has got.
 pub type Stage =
   | not_begun

@@ -2,8 +2,8 @@
 // piece by looking back over those before it. It shares nothing with the running summary in
 // route.stet.
 
+import ./booking { Flight }
 import ./dialect { City, Piece }
-import ./route { Flight }
 
 // Whether the pieces are a whole line for this itinerary, with every flight flown and paid for.
 pub spec fn follow(pieces: [Piece], itinerary: [Flight]) -> Bool {

@@ -2,10 +2,9 @@
 
 import random { Rng }
 import ../fareline { explain, explain_with_details, price_each_flight, wrap_for_receipt }
-import ../src/booking { Details }
+import ../src/booking { Details, Flight }
 import ../src/helpers { book, city }
 import ../src/reading { Reading }
-import ../src/route { Flight }
 import ./model { decimal }
 
 const cities: List<Text> = ["LAX", "QQQ", "END"]

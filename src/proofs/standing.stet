@@ -1,4 +1,4 @@
-part of booking
+part of standing
 
 // The pieces agree, and no journey that awaits its fare has flights with different names.
 spec fn may_yet_agree(pieces: [Piece], details: [Details]) -> Bool {
