@@ -239,7 +239,7 @@ proof fn each_place_has_a_node(
   body: [u8],
   booking: Booking,
 ) {
-  require is_finished(places, nodes, last_links, body, booking), places.size <= 1 << 48
+  require is_finished(places, nodes, last_links, body, booking)
   claim if place_after(pieces, body, booking) is some(place) { places.has(place) }
 
   if pieces.last() is some(last)
@@ -260,7 +260,7 @@ proof fn division_has_a_last_link(
   body: [u8],
   booking: Booking,
 ) {
-  require is_finished(places, nodes, last_links, body, booking), places.size <= 1 << 48
+  require is_finished(places, nodes, last_links, body, booking)
   require booking.itinerary().size > 0, is_division(pieces, body, booking)
   claim last_links.size > 0
 
@@ -407,7 +407,7 @@ proof fn last_place_is_furthest(
   body: [u8],
   booking: Booking,
 ) {
-  require is_finished(places, nodes, last_links, body, booking), places.size <= 1 << 48
+  require is_finished(places, nodes, last_links, body, booking)
   require places.last()?.at == at
   require every place in places { place.is_reached(body, booking) and place.at <= at }
   claim if agreement.are_blank(booking.details()) { is_furthest(at, body, booking) }
