@@ -16,10 +16,22 @@ pub data Link { from: Size, piece: Piece }
 
 // A node is a position in the line together with the standing reached by then, and is kept as the
 // links that arrive at it. The first node is the line's start, and the last is its end.
-pub data Lattice { nodes: List<List<Link>> }
-  where nodes.size > 0 and every node, links in nodes {
+pub type Lattice { pub readonly nodes: List<List<Link>> }
+  claim are_in_order(@nodes)
+
+pub fn Lattice.new(take nodes: List<List<Link>>) -> Lattice {
+  proved require are_in_order(nodes)
+  claim result.nodes == nodes
+
+  Lattice { nodes }
+}
+
+// There's a first node, and each link comes from an earlier one.
+pub spec fn are_in_order(nodes: [List<Link>]) -> Bool {
+  nodes.size > 0 and every node, links in nodes {
     every link in links { link.from < node }
   }
+}
 
 // Counts the paths from the start to `node` that add up to `sum` hundredths, apart from those that
 // arrive by one of its first `skipped` links.
@@ -167,7 +179,7 @@ pub fn build(body: [u8], booking: Booking, edit budget: Budget) -> Lattice {
   proof last_link_ends_a_division(places, nodes, last_links, body, booking)
   if last_links.is_empty() { fail Stuck { at: furthest } }
   nodes.push(last_links)
-  lattice = Lattice { nodes }
+  lattice = Lattice(nodes)
   proof holds_each_division(lattice, places, body, booking)
   lattice
 }

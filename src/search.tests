@@ -8,7 +8,7 @@ fn choices(rows: [List<Int>]) -> Lattice {
     nodes.push(row.map(units => Link { from, piece: :surcharge(Money.units(units)) }))
   }
 
-  Lattice { nodes }
+  Lattice(nodes)
 }
 
 fn matches(rows: [List<Int>], total: Int, max_steps: Int = 100_000) -> List<List<Int>> {
