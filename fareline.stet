@@ -1,4 +1,7 @@
 // Explains the fare calculation line of an air ticket, for a booking backend in C.
+//
+// A division is one way to cut the line, up to its total, into pieces. It passes if it follows the
+// itinerary, agrees with any details and adds up to the total. A reading is what we return for one.
 
 // A panic would end the backend, so every index and sum has to be proved in range.
 must only panic explicitly
@@ -11,7 +14,7 @@ import ./src/dialect { Amount }
 import ./src/lattice { Stuck }
 import ./src/meaning
 import ./src/price { BadReading }
-import ./src/promises { Division }
+import ./src/promises { DividedLine }
 import ./src/reading { Reading }
 import ./src/receipt { TooNarrow }
 import ./src/search
@@ -19,9 +22,10 @@ import ./src/search
 // A value for `max_steps`. A line that takes them all may cost about a second.
 export const default_max_steps = 1_000_000
 
-// Two readings that both pass. There may be more.
+// The readings of two divisions that both pass. There may be more.
 pub data Rivals { first: Reading, second: Reading }
 
+// Why a line has no reading. A division is one way to cut the line, up to its total, into pieces.
 pub type Problem =
   | no_flights
   // The flight at this index has a city code that isn't three capital letters.
@@ -30,20 +34,22 @@ pub type Problem =
   | no_total
   // At this offset in bytes, the line stops following the dialect or the itinerary.
   | unreadable(Size)
-  // Some readings follow the itinerary and agree with any details, but none of those adds up to
+  // Some divisions follow the itinerary and agree with any details, but none of those adds up to
   // this, the stated total.
   | wrong_total(Amount)
+  // More than one division follows the itinerary, agrees with any details and adds up.
   | ambiguous(Rivals)
   // `max_steps` ran out before the line was settled.
   | too_complex
   // The flight at this index is given a fare name or a carrier that the dialect doesn't allow.
   | bad_detail(Size)
-  // Some readings follow the itinerary, but none agrees with the details. This is the lowest index
+  // Some divisions follow the itinerary, but none agrees with the details. This is the lowest index
   // for which none agrees with those of the flights up to and including it.
   | disagreement(Size)
 
 // Says what's wrong, in a sentence for a log or for staff.
 export fn Problem.message(self) -> Text {
+  // Backends already have these words, so they still say "reading" for a division.
   match self {
     :no_flights => "the itinerary has no flights"
     :bad_flight(index) => "the flight at index {index} has a code that isn't three capital letters"
@@ -59,7 +65,7 @@ export fn Problem.message(self) -> Text {
   }
 }
 
-// Returns the only reading of the line that follows the itinerary and adds up to the stated total.
+// Returns the line's reading, if just one division follows the itinerary and adds up to the total.
 // The line may hold any bytes. `max_steps` limits the time and memory that the call takes, apart
 // from some time in proportion to the sizes of the line and the itinerary.
 export fn explain(line: [u8], itinerary: [Flight], max_steps: Int = default_max_steps) -> Reading
@@ -67,6 +73,7 @@ export fn explain(line: [u8], itinerary: [Flight], max_steps: Int = default_max_
   claim terminates
   claim never panics
 
+  // It promises what `explain_with_details` does, for a booking with no details.
   spec booking = Booking(itinerary.map(flight => BookedFlight { flight }))
   claim if succeeds { promises.is_right_reading(result, line, booking) }
   claim if fails problem { promises.is_right_problem(problem, line, booking) }
@@ -75,7 +82,7 @@ export fn explain(line: [u8], itinerary: [Flight], max_steps: Int = default_max_
   explain_with_details(line, itinerary.map(flight => BookedFlight { flight }), max_steps)
 }
 
-// This is `explain`, but a reading also has to agree with the fare names and carriers that are
+// This is `explain`, but a division also has to agree with the fare names and carriers that are
 // given. If none does, the line is read again about log2(flights) times to find the flight at
 // fault, and those steps count toward `max_steps` too. A fare named Q is taken for a surcharge
 // unless some flight is given that name.
@@ -87,6 +94,7 @@ export fn explain_with_details(
   claim terminates
   claim never panics
 
+  // A reading is never a guess, and a problem blames what's really at fault.
   claim if succeeds { promises.is_right_reading(result, line, Booking(flights)) }
   claim if fails problem { promises.is_right_problem(problem, line, Booking(flights)) }
 
@@ -117,7 +125,7 @@ export fn explain_with_details(
   }
 
   spec itinerary = booking.itinerary()
-  prove every pieces in divisions { Division { pieces, total }.passes(line, booking) }
+  prove every pieces in divisions { DividedLine { pieces, total }.passes(line, booking) }
   prove every pieces in divisions {
     every shown: Reading {
       if meaning.lists(shown, pieces, itinerary) { shown.agrees_with(booking.details()) }
@@ -167,16 +175,16 @@ export fn wrap_for_receipt(explained: Reading, width: Int) -> Text fails TooNarr
 
   // The receipt still spells the reading's pieces, so no amount or code is divided or lost.
   claim if succeeds {
-    every division: Division {
-      if division.is_spelled_by(line) { division.is_spelled_by(result.bytes) }
+    every divided: DividedLine {
+      if divided.is_spelled_by(line) { divided.is_spelled_by(result.bytes) }
     }
   }
 
   wrapped = receipt.wrap(explained.spaced_line, width)
-  prove every division: Division {
-    if division.is_spelled_by(line) { division.is_spelled_by(wrapped.bytes) }
+  prove every divided: DividedLine {
+    if divided.is_spelled_by(line) { divided.is_spelled_by(wrapped.bytes) }
   } by {
-    receipt.breaks_keep_the_pieces(line, wrapped.bytes, division.pieces, division.total)
+    receipt.breaks_keep_the_pieces(line, wrapped.bytes, divided.pieces, divided.total)
   }
 
   wrapped

@@ -1,5 +1,8 @@
 // How the pieces of a line are spelled. Spaces are optional, so the same bytes can often be read as
 // several pieces, and nothing here chooses among them.
+//
+// A line is a body and then a total. A division is one way to cut the whole body into pieces, and
+// is held as a list of them.
 
 part proofs/dialect
 
@@ -14,11 +17,20 @@ pub type Carrier = [u8; 2]
 // Three capital letters.
 pub type Currency = [u8; 3]
 
+// Use `Amount` for what's read from a line or worked out from it. Use `Money` in a reading, which a
+// backend may change and pass back. There a negative `Amount` would abort the process.
 pub type Money = Decimal(2)
 pub type Amount = Money where it >= 0
 
+// A flight as the line spells it, which doesn't say where it leaves from. A reading's `Leg` adds
+// that, from the pieces before it.
 pub data Hop { carrier: Carrier, to: City, is_connection: Bool }
+
+// An overland stretch as the line spells it. A reading's `Gap` adds where it starts, and which
+// flight comes next.
 pub data Crossing { to: City, is_in_fare: Bool }
+
+// A fare as the line spells it. A reading's `Journey` adds the flights that it covers.
 pub data Fare { name: Text, amount: Amount }
 
 pub type Piece =

@@ -13,11 +13,11 @@ import ./syntax
 
 // A reading is never a guess: it's of the only division that passes.
 pub spec fn is_right_reading(found: Reading, line: [u8], booking: Booking) -> Bool {
-  flaw_in(booking) is none and is_fair(found, line, booking) and any only: Division {
+  flaw_in(booking) is none and is_fair(found, line, booking) and any only: DividedLine {
     only.passes(line, booking)
       and only.is_shown_by(found, booking)
       and only.is_assembled_as(found, booking)
-      and every other: Division { other == only or not other.passes(line, booking) }
+      and every other: DividedLine { other == only or not other.passes(line, booking) }
   }
 }
 
@@ -29,7 +29,7 @@ pub spec fn is_right_problem(problem: Problem, line: [u8], booking: Booking) -> 
     :no_total => none_passes(line, booking) and has_no_total(line)
     :unreadable(at) => none_passes(line, booking) and is_unreadable_at(at, line, booking)
     :disagreement(flight) => none_passes(line, booking) and first_disagrees(flight, line, booking)
-    :wrong_total(stated) => none_passes(line, booking) and misses_only(stated, line, booking)
+    :wrong_total(stated) => none_passes(line, booking) and is_stated_total(stated, line, booking)
     :ambiguous(rivals) => both_pass(rivals, line, booking)
     // proved.stet claims that this comes only when the steps run out.
     :too_complex => true
@@ -50,39 +50,39 @@ pub spec fn is_fair(found: Reading, line: [u8], booking: Booking) -> Bool {
     and every extra in found.surcharges { 0 <= extra.flight < booking.itinerary().size }
 }
 
-// One way to read a whole line.
-pub data Division { pieces: List<Piece>, total: Total }
+// A whole line, as one division and the total that comes after it.
+pub data DividedLine { pieces: List<Piece>, total: Total }
 
-pub spec fn Division.is_spelled_by(self, text: [u8]) -> Bool {
+pub spec fn DividedLine.is_spelled_by(self, text: [u8]) -> Bool {
   syntax.spells_with_total(text, @pieces, @total)
 }
 
 // The line spells it, it has no fare named Q unless the booking allows that, and its cities follow
 // the itinerary.
-spec fn Division.fits(self, line: [u8], booking: Booking) -> Bool {
+spec fn DividedLine.fits(self, line: [u8], booking: Booking) -> Bool {
   @is_spelled_by(line)
     and syntax.are_allowed(@pieces, booking.allows_q)
     and rules.follow(@pieces, booking.itinerary())
 }
 
 // It fits, and agrees with the details of the first `count` flights.
-spec fn Division.agrees_up_to(self, count: Int, line: [u8], booking: Booking) -> Bool {
+spec fn DividedLine.agrees_up_to(self, count: Int, line: [u8], booking: Booking) -> Bool {
   0 <= count <= booking.details().size
     and @fits(line, booking)
     and agreement.agree(@pieces, booking.details()[..count])
 }
 
 // It fits, and agrees with all the details.
-spec fn Division.agrees(self, line: [u8], booking: Booking) -> Bool {
+spec fn DividedLine.agrees(self, line: [u8], booking: Booking) -> Bool {
   @fits(line, booking) and agreement.agree(@pieces, booking.details())
 }
 
 // It fits and agrees, and its amounts add up to its total.
-pub spec fn Division.passes(self, line: [u8], booking: Booking) -> Bool {
+pub spec fn DividedLine.passes(self, line: [u8], booking: Booking) -> Bool {
   @agrees(line, booking) and dialect.sum_of(@pieces) == @total.amount.units
 }
 
-spec fn Division.is_shown_by(self, found: Reading, booking: Booking) -> Bool {
+spec fn DividedLine.is_shown_by(self, found: Reading, booking: Booking) -> Bool {
   meaning.lists(found, @pieces, booking.itinerary())
     and found.currency == @total.currency
     and found.total == @total.amount
@@ -90,7 +90,7 @@ spec fn Division.is_shown_by(self, found: Reading, booking: Booking) -> Bool {
 }
 
 // The reading depends on nothing else, so two calls that choose one division return the same.
-spec fn Division.is_assembled_as(self, found: Reading, booking: Booking) -> Bool {
+spec fn DividedLine.is_assembled_as(self, found: Reading, booking: Booking) -> Bool {
   booking.itinerary().size > 0
     and rules.follow(@pieces, booking.itinerary())
     and syntax.are_valid(@pieces)
@@ -117,7 +117,7 @@ spec fn has_bad_detail(given: Details) -> Bool {
 }
 
 spec fn none_passes(line: [u8], booking: Booking) -> Bool {
-  every division: Division { not division.passes(line, booking) }
+  every divided: DividedLine { not divided.passes(line, booking) }
 }
 
 spec fn has_no_total(line: [u8]) -> Bool {
@@ -127,7 +127,7 @@ spec fn has_no_total(line: [u8]) -> Bool {
 // No division fits, and this is as far as the line can be read.
 spec fn is_unreadable_at(at: Int, line: [u8], booking: Booking) -> Bool {
   at < line.size
-    and (every division: Division { not division.fits(line, booking) })
+    and (every divided: DividedLine { not divided.fits(line, booking) })
     and any cut in 0..=line.size {
       syntax.has_total_at(line, cut) and lattice.is_furthest(at, line[..cut], booking)
     }
@@ -136,14 +136,14 @@ spec fn is_unreadable_at(at: Int, line: [u8], booking: Booking) -> Bool {
 // Some division agrees up to this flight, and none agrees with this flight too.
 spec fn first_disagrees(flight: Int, line: [u8], booking: Booking) -> Bool {
   flight < booking.details().size
-    and (any division: Division { division.agrees_up_to(flight, line, booking) })
-    and every division: Division { not division.agrees_up_to(flight + 1, line, booking) }
+    and (any divided: DividedLine { divided.agrees_up_to(flight, line, booking) })
+    and every divided: DividedLine { not divided.agrees_up_to(flight + 1, line, booking) }
 }
 
 // Some division fits and agrees, and this is the total that the line states.
-spec fn misses_only(stated: Amount, line: [u8], booking: Booking) -> Bool {
-  any division: Division {
-    division.agrees(line, booking) and division.total.amount == stated
+spec fn is_stated_total(stated: Amount, line: [u8], booking: Booking) -> Bool {
+  any divided: DividedLine {
+    divided.agrees(line, booking) and divided.total.amount == stated
   }
 }
 
@@ -151,8 +151,8 @@ spec fn misses_only(stated: Amount, line: [u8], booking: Booking) -> Bool {
 spec fn both_pass(rivals: Rivals, line: [u8], booking: Booking) -> Bool {
   is_fair(rivals.first, line, booking)
     and is_fair(rivals.second, line, booking)
-    and any first: Division {
-      any second: Division {
+    and any first: DividedLine {
+      any second: DividedLine {
         first != second
           and first.passes(line, booking)
           and second.passes(line, booking)

@@ -1,4 +1,5 @@
-// What one division of a line means. A flight is known by its index in the itinerary.
+// A reading is what the library returns: what one division of a line means for the passenger. A
+// flight is known by its index in the itinerary.
 //
 // A backend may change a reading and pass it back, and a value outside its type's range would abort
 // the backend. So indexes and amounts have no range here, and assembly.stet claims their limits.

@@ -8,7 +8,7 @@ import ./syntax { consists_of }
 // A word of the line doesn't fit. This is the narrowest width that would do.
 pub data TooNarrow { needed: Size }
 
-// Writes the line with single spaces, in a way that has no other reading unless a fare may be
+// Writes the line with single spaces, in a way that has no other division unless a fare may be
 // named Q. No space is inside an amount or a code.
 pub fn spaced_line(pieces: [Piece], total: Total) -> Text {
   proved require syntax.are_valid(pieces) and syntax.is_code(total.currency)

@@ -9,10 +9,12 @@ type Kind = flight | connection | gap_in_fare | gap_between | surcharge | fare |
 
 // `name` is a flight's carrier, or a fare's name.
 data Token { kind: Kind, city: Text = "", name: Text = "", cents: Int = 0 }
-data Division { tokens: List<Token> = [], rest: Text }
 
-// Returns every reading of a line, without its total, that follows the itinerary. Each has the
-// total that its own amounts come to. A fare may be named Q only if some flight is given that name.
+// The first tokens of what may become a division, and the text that's still to be cut.
+data Beginning { tokens: List<Token> = [], rest: Text }
+
+// Returns a reading for each division of the body that follows the itinerary. Each has the total
+// that its own amounts come to. A fare may be named Q only if some flight is given that name.
 pub fn readings(
   body: Str,
   currency: Str,
@@ -125,11 +127,11 @@ fn first_tokens(text: Str, is_q_given: Bool) -> List<(Token, Text)> {
 }
 
 fn divisions(text: Str, is_q_given: Bool) -> List<List<Token>> {
-  var whole = List<List<Token>>(), partial: List<Division> = [Division { rest: text }]
-  while partial.pop() is some(division) {
-    if division.rest.is_empty() { whole.push(division.tokens) }
-    for (token, rest) in first_tokens(division.rest, is_q_given) {
-      partial.push(Division { tokens: division.tokens + [token], rest })
+  var whole = List<List<Token>>(), unfinished: List<Beginning> = [Beginning { rest: text }]
+  while unfinished.pop() is some(beginning) {
+    if beginning.rest.is_empty() { whole.push(beginning.tokens) }
+    for (token, rest) in first_tokens(beginning.rest, is_q_given) {
+      unfinished.push(Beginning { tokens: beginning.tokens + [token], rest })
     }
   }
 
