@@ -5,7 +5,8 @@ fn fares(text: Str) -> List<Text> {
   })
 }
 
-fn pieces(text: Str, allows_q: Bool = false) -> List<Piece> {
+// Returns each piece that the text may begin with.
+fn first_pieces(text: Str, allows_q: Bool = false) -> List<Piece> {
   candidates(text, allows_q).map(candidate => candidate.piece)
 }
 
@@ -32,22 +33,24 @@ test "a fare's name begins with a letter, and has at most eight characters" {
 }
 
 test "Q is a surcharge, but may also begin a fare's name" {
-  expect pieces("Q 25.00") == [:surcharge(25)]
-  expect pieces("Q25.00") == [:surcharge(25), :fare(Fare { name: "Q2", amount: 5 })]
+  expect first_pieces("Q 25.00") == [:surcharge(25)]
+  expect first_pieces("Q25.00") == [:surcharge(25), :fare(Fare { name: "Q2", amount: 5 })]
 }
 
 test "Q may be a fare's whole name too, where that's allowed" {
-  expect pieces(each("Q 5.00", "Q5.00"), allows_q: true)
+  expect first_pieces(each("Q 5.00", "Q5.00"), allows_q: true)
     == [:surcharge(5), :fare(Fare { name: "Q", amount: 5 })]
 }
 
 test "flights, gaps and brackets" {
-  expect pieces("9W NYC") == [:flight(Hop { carrier: ['9', 'W'], to: nyc, is_connection: false })]
-  expect pieces("U2X/NYC") == [:flight(Hop { carrier: ['U', '2'], to: nyc, is_connection: true })]
-  expect pieces("//NYC") == [:gap(Crossing { to: nyc, is_in_fare: true })]
-  expect pieces("/- NYC") == [:gap(Crossing { to: nyc, is_in_fare: false })]
-  expect pieces("(") == [:open_side_trip] and pieces(")") == [:close_side_trip]
-  expect pieces(each("", "22 NYC", "BA NY C", "B A NYC", "/NYC", "BA nyc")).is_empty()
+  expect first_pieces("9W NYC")
+    == [:flight(Hop { carrier: ['9', 'W'], to: nyc, is_connection: false })]
+  expect first_pieces("U2X/NYC")
+    == [:flight(Hop { carrier: ['U', '2'], to: nyc, is_connection: true })]
+  expect first_pieces("//NYC") == [:gap(Crossing { to: nyc, is_in_fare: true })]
+  expect first_pieces("/- NYC") == [:gap(Crossing { to: nyc, is_in_fare: false })]
+  expect first_pieces("(") == [:open_side_trip] and first_pieces(")") == [:close_side_trip]
+  expect first_pieces(each("", "22 NYC", "BA NY C", "B A NYC", "/NYC", "BA nyc")).is_empty()
 }
 
 test "the total is cut from the end" {

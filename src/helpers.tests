@@ -1,4 +1,4 @@
-// Short ways for tests to write itineraries, details and pieces.
+// Short ways for tests to write itineraries, details, bookings and pieces.
 
 import ./booking { BookedFlight, Details, Flight }
 import ./dialect { City, Piece }
@@ -33,10 +33,17 @@ pub fn details(text: Str) -> List<Details> {
 }
 
 // Pairs each flight with its details. Nothing is known of any flights after the last of those.
-pub fn book(flights: [Flight], known: [Details]) -> List<BookedFlight> {
+pub fn book(flights: [Flight], take known: List<Details>) -> List<BookedFlight> {
+  from known
+
   List.filled_by(flights.size, i => {
     BookedFlight { flight: flights[i], details: known.get(i) else Details {} }
   })
+}
+
+// Books a route that's written as for `itinerary`, with what's given written as for `details`.
+pub fn booked(route: Str, given: Str = "") -> List<BookedFlight> {
+  book(itinerary(route), details(given))
 }
 
 // Reads pieces that have commas between them, as in "LON, BA NYC, Y 1.00".

@@ -1,9 +1,9 @@
 import ./budget { OutOfSteps }
-import ./helpers { book, itinerary }
+import ./helpers { booked }
 
-fn lattice_of(body: Str, route: Str, max_steps: Int = 1000, given: Str = "") -> Lattice {
+fn lattice_of(body: Str, route: Str, given: Str = "", max_steps: Int = 1000) -> Lattice {
   var budget = Budget(max_steps)
-  build(body, Booking(book(itinerary(route), helpers.details(given))), edit budget)
+  build(body, Booking(booked(route, given)), edit budget)
 }
 
 fn Lattice.path_count(self) -> Int {
@@ -25,10 +25,10 @@ test "the itinerary tells a flight from a fare's name" {
 
 test "there's no path for a division that disagrees with the details" {
   (body, route) = ("LONBANYCY450.00BALONM75.00", "LON-NYC-LON")
-  expect lattice_of(body, route, given: ":BA :").path_count() == 6
-  expect lattice_of(body, route, given: "Y4 :").path_count() == 2
-  expect lattice_of(body, route, given: "Y4 M").path_count() == 1
-  expect lattice_of(body, route, given: each("Y J", ": :AA")) fails Stuck { .. }
+  expect lattice_of(body, route, ":BA :").path_count() == 6
+  expect lattice_of(body, route, "Y4 :").path_count() == 2
+  expect lattice_of(body, route, "Y4 M").path_count() == 1
+  expect lattice_of(body, route, each("Y J", ": :AA")) fails Stuck { .. }
 }
 
 test "divisions that differ only in their amounts share their nodes" {
@@ -46,6 +46,6 @@ test "a line with no division says how far it could be read" {
 }
 
 test "each link takes a step" {
-  expect lattice_of("LON BA NYC 1.00", "LON-NYC", 3) succeeds
-  expect lattice_of("LON BA NYC 1.00", "LON-NYC", each(2, 0, -1)) fails OutOfSteps {}
+  expect lattice_of("LON BA NYC 1.00", "LON-NYC", max_steps: 3) succeeds
+  expect lattice_of("LON BA NYC 1.00", "LON-NYC", max_steps: each(2, 0, -1)) fails OutOfSteps {}
 }

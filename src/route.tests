@@ -1,7 +1,7 @@
-import ./helpers { book, itinerary, pieces }
+import ./helpers { booked, pieces }
 
 fn fits(line: Str, route: Str) -> Bool {
-  flights = book(itinerary(route), [])
+  flights = booked(route)
   booking = Booking(flights)
   var progress = Progress.start()
   for piece in pieces(line) { progress = progress.after(piece, booking) else return false }

@@ -1,7 +1,7 @@
-import ./helpers { book, itinerary, pieces }
+import ./helpers { booked, pieces }
 
 fn agrees(line: Str, route: Str, given: Str) -> Bool {
-  flights = book(itinerary(route), helpers.details(given))
+  flights = booked(route, given)
   booking = Booking(flights)
   var standing = Standing.start()
   for piece in pieces(line) { standing = standing.after(piece, booking) else return false }

@@ -3,11 +3,11 @@
 import ../fareline {
   default_max_steps, explain, explain_with_details, price_each_flight, wrap_for_receipt,
 }
-import ../src/helpers { book, details, itinerary }
+import ../src/helpers { booked, itinerary }
 import ../src/reading { Reading }
 
 fn explained(line: Str, route: Str, given: Str, max_steps: Int = default_max_steps) -> Reading {
-  explain_with_details(line, book(itinerary(route), details(given)), max_steps)
+  explain_with_details(line, booked(route, given), max_steps)
 }
 
 fn rivals(line: Str, route: Str, given: Str) -> List<Text> {

@@ -1,7 +1,7 @@
 // Tries the library on made-up tickets, whose codes and names are chosen to look like each other.
 
 import random { Rng }
-import ../fareline { explain, explain_with_details, price_each_flight, wrap_for_receipt }
+import ../fareline { Problem, explain, explain_with_details, price_each_flight, wrap_for_receipt }
 import ../src/booking { Details, Flight }
 import ../src/helpers { book, city }
 import ../src/reading { Reading }
@@ -112,6 +112,25 @@ fn Ticket.itinerary(self) -> List<Flight> {
   @flights.map(((from, to)) => Flight { from: city(from), to: city(to) })
 }
 
+// `readings` are the model's for the line's body, and `passing` are those that agree with the
+// details and have the line's total.
+fn check_problem(problem: Problem, readings: [Reading], details: [Details], passing: [Reading]) {
+  match problem {
+    :unreadable(_) => expect readings.is_empty()
+    :disagreement(flight) => {
+      expect not readings.is_empty() and model.disagreement(readings, details) == flight
+    }
+    :wrong_total(_) => {
+      expect passing.is_empty() and readings.any(each => model.agrees(each, details))
+    }
+    :ambiguous(rivals) => {
+      expect passing.size >= 2 and rivals.first != rivals.second
+      expect passing.has(rivals.first) and passing.has(rivals.second)
+    }
+    else => panic("{problem.message()}")
+  }
+}
+
 test "it agrees with the model, on sound lines and damaged ones" (seed: Int) {
   set_time_limit(120s)
   var rng = random.new(seed)
@@ -125,16 +144,7 @@ test "it agrees with the model, on sound lines and damaged ones" (seed: Int) {
     for total in Set.of(readings.map(each => each.total.units) + [ticket.cents + 1000, 1]) {
       passing = readings.filter(each => each.total.units == total)
       found = explain("{body}{currency}{decimal(total)}END", ticket.itinerary()) catch problem {
-        match problem {
-          :unreadable(_) => expect readings.is_empty()
-          :wrong_total(_) => expect passing.is_empty() and not readings.is_empty()
-          :ambiguous(rivals) => {
-            expect passing.size >= 2 and rivals.first != rivals.second
-            expect passing.has(rivals.first) and passing.has(rivals.second)
-          }
-          else => panic("{problem.message()}")
-        }
-
+        check_problem(problem, readings, [], passing)
         continue
       }
 
@@ -193,20 +203,9 @@ test "it agrees with the model, with right details and wrong ones" (seed: Int) {
       line = "{body}USD{decimal(total)}END"
       passing = agreeing.filter(each => each.total.units == total)
       found = explain_with_details(line, booked) catch problem {
-        match problem {
-          :unreadable(at) => {
-            expect readings.is_empty()
-            if not is_q_given { expect explain(line, flights) fails :unreadable(at) }
-          }
-          :disagreement(flight) => {
-            expect not readings.is_empty() and model.disagreement(readings, details) == flight
-          }
-          :wrong_total(_) => expect passing.is_empty() and not agreeing.is_empty()
-          :ambiguous(rivals) => {
-            expect rivals.first != rivals.second
-            expect passing.has(rivals.first) and passing.has(rivals.second)
-          }
-          else => panic("{problem.message()}")
+        check_problem(problem, readings, details, passing)
+        if problem is :unreadable(at) and not is_q_given {
+          expect explain(line, flights) fails :unreadable(at)
         }
 
         continue

@@ -2,7 +2,7 @@
 
 import ../fareline { explain, explain_with_details, price_each_flight }
 import ../src/dialect { Money }
-import ../src/helpers { book, details, itinerary }
+import ../src/helpers { booked, itinerary }
 import ../src/price { BadReading }
 
 fn prices(line: Str, route: Str) -> Text {
@@ -31,7 +31,7 @@ test "a flight that costs nothing still has a price" {
 
 test "a line that's settled by a fare's name has prices too" {
   line = "LONBANYCY1375.00BALONY1375.00USD1750.00END"
-  found = explain_with_details(line, book(itinerary("LON-NYC-LON"), details("Y1 :")))
+  found = explain_with_details(line, booked("LON-NYC-LON", "Y1 :"))
   expect price_each_flight(found) == [375.00, 1375.00]
 }
 
