@@ -1,13 +1,29 @@
 # fareline
 
-A library for C that explains the fare calculation line of an air ticket. Give it the line and the
-itinerary. It tries every way to divide the line, and accepts the one whose cities follow the
-itinerary and whose amounts add up to the stated total. It says which flights each amount covers, and
-wraps the line for a receipt. It can also check the line against the booking's fare names and carriers,
-and give a price for each flight.
+This is a library for C that explains the fare calculation line of an air ticket, such as
+`LONBANYCY26450.00USD450.00END`. A booking backend gives it the line and the itinerary, and learns which
+flights each amount covers. The library can also give a price for each flight, and wrap the line for a
+receipt.
+
+The line often has no spaces, so it can be cut up in several ways. Each way to cut it into pieces, up to
+its total, is a *division*. A division *passes* if it follows the dialect and the itinerary, agrees with any
+fare names and carriers that you give, and adds up to the stated total. If exactly one passes, you get its
+*reading*, which lists the fares, surcharges, flights and gaps. If more do, the line is reported as
+ambiguous, because the library never guesses.
+
+## What to know first
+- **Give the fare names if you have them, because most long, cramped lines are ambiguous without them.**
+  In one sample, about 40% of sound tickets with four fares were, and 98% of those with eight. With every
+  name given, all of that sample were explained. "Fare names and carriers" shows how to give them.
+- **Names don't settle every line.** A fare named Q is spelled like a surcharge, so a plain return with a
+  fare named Q each way is ambiguous even with every name given. It gets no reading, and so no prices.
+- **A rare sound ticket needs more than the default steps,** and is refused as `too_complex`. That has been
+  seen with as few as six fares, when the amounts were large, every flight had a surcharge and no names
+  were given. Give the names, or call again with a larger `max_steps`.
 
 ## Try it
-Build the library, and the small caller in hosts/c/explain.c:
+These commands build the library and the small caller in hosts/c/explain.c, and explain a ticket. The
+caller takes the width of the paper, the line, and then each flight.
 
 ```sh
 stet release fareline.stet --lib c -o dist/c
@@ -31,6 +47,8 @@ It exits with 1 if the line or the width is refused, 2 for bad usage, and 3 if i
 A refusal or bad usage prints nothing on standard output.
 
 ## Calling it
+This program explains a line, and prints its receipt. Compile it as you did the small caller.
+
 ```c
 #include <stdio.h>
 #include <string.h>
@@ -62,73 +80,27 @@ A reading has the `journeys` (each a fare and the flights that it covers), `surc
 `gaps`, which fareline.h describes. A flight is an index into your itinerary, an amount is in
 hundredths, and no text ends in a zero byte. Calls share no state, so any thread may make them.
 
+If a line has no reading, you get one of these problems.
+
 | Problem | Meaning |
 |-|-|
 | `no_flights`, `bad_flight` | The itinerary is empty, or has a code that isn't three capital letters. |
 | `bad_detail` | The flight at the given index is the first with a fare name or carrier that the dialect doesn't allow. |
 | `no_total` | The line doesn't end with a currency, a total and `END`. |
 | `unreadable` | At the given offset, the line stops following the dialect or the itinerary. |
-| `disagreement` | Some readings follow the itinerary, but none agrees with the details. It gives the lowest index N for which none agrees with those of flights 0 to N. |
-| `wrong_total` | Some readings follow the itinerary and agree with any details, but none of those adds up to the total. |
-| `ambiguous` | More than one reading passes. Two of them come with the problem. |
+| `disagreement` | Some divisions follow the itinerary, but none agrees with the details. It gives the lowest index N for which none agrees with those of flights 0 to N. |
+| `wrong_total` | Some divisions follow the itinerary and agree with any details, but none of those adds up to the total. |
+| `ambiguous` | More than one division passes. The readings of two of them come with the problem. |
 | `too_complex` | `max_steps` ran out. On the worst lines tried, the default of a million took up to 0.9 s and 150 MB. |
 
 The first that applies is reported, unless the steps run out before it's found.
 `fareline_Problem_message` puts a problem into words.
 
-### Running out of memory
-That aborts the process, unless the call is inside `fareline_TRY`. Give it a heap, and a call that stops
-frees all of that heap's memory, including any earlier results that were made with it.
-
-**A result that's made with a heap has to be freed with that heap,** inside `fareline_TRY` too. A plain
-drop, as in the program above, would abort the process. That goes for problems, messages, prices and
-receipts as well as readings.
-
-```c
-#include <stdio.h>
-#include <string.h>
-#include "fareline.h"
-
-static void explain_within(size_t max_bytes, const char *line) {
-  const fareline_Bytes bytes = {(const uint8_t *)line, strlen(line)};
-  const fareline_Flight flights[] = {{.from = {"LON"}, .to = {"NYC"}}, {.from = {"NYC"}, .to = {"LON"}}};
-  const fareline_FlightSlice itinerary = {flights, 2};
-
-  fareline_Heap heap = {.limit = max_bytes};  // With a limit of 0, it takes what malloc will give.
-  fareline_ReadingOrProblem result;
-  fareline_TryStatus status =
-      fareline_TRY(&heap, result = fareline_explain(bytes, itinerary, fareline_default_max_steps));
-
-  if (status != fareline_RETURNED) {
-    // There's no result, and nothing to free. The next call needs a new heap.
-    puts(status == fareline_OUT_OF_MEMORY ? "out of memory" : fareline_stopped());
-  } else if (result.kind == fareline_ReadingOrProblem_failed) {
-    puts("refused");
-    fareline_TRY(&heap, fareline_drop_Problem(&result.failed));
-  } else {
-    printf("%.*s\n", (int)result.ok.spaced_line.size, result.ok.spaced_line.data);
-    fareline_TRY(&heap, fareline_drop_Reading(&result.ok));
-  }
-}
-
-int main(void) {
-  explain_within(100, "LONBANYCBALONY450.00USD450.00END");
-  explain_within(1000000, "LONBANYCBALONY450.00USD450.00END");
-  explain_within(1000000, "LONBANYCY1375.00BALONY1375.00USD1750.00END");
-}
-```
-```text
-out of memory
-LON BA NYC BA LON Y 450.00 USD450.00 END
-refused
-```
-A heap serves one call at a time, and mustn't be moved once it's used. fareline_rt.h has the other rules.
-
 ## Fare names and carriers
 `fareline_explain` accepts any fare name. So many cramped lines are ambiguous, and a name can hide a
 mistake: `LONBANYCY450.00USD50.00END` is explained as 50.00 under Y4. `fareline_explain_with_details`
 also takes a fare name and up to two carriers with each flight. Whatever you leave zero is unknown. A
-reading then has to *agree* with those details:
+division then has to *agree* with those details:
 
 - Each flight that has carriers given is shown with one of them.
 - Each named fare has exactly the name given for every flight that it covers, where one is given. A side
@@ -162,7 +134,7 @@ In the C program above, this can take the place of `flights` and `result`:
       fareline_explain_with_details((fareline_Bytes){(const uint8_t *)line, strlen(line)},
                                     (fareline_BookedFlightSlice){flights, 1}, fareline_default_max_steps);
 ```
-If no reading agrees, the line is read again to find what's at fault, about a dozen times for 1,000
+If no division agrees, the line is read again to find what's at fault, about a dozen times for 1,000
 flights. Those steps count toward `max_steps` too.
 
 ### Fares named Q
@@ -171,9 +143,12 @@ and spaces don't tell them apart. So `LON BA NYC Q 300.00 BA LON Y 500.00 USD800
 flights at 550.00 and 250.00 with `LON-NYC NYC-LON`, and at 300.00 and 500.00 with `LON-NYC:Q NYC-LON`.
 
 If any flight is given the name Q, it's a fare name like any other, anywhere in the line, and Q with an
-amount may still be a surcharge. The details and the total decide, and if two readings pass, the line is
-ambiguous. A receipt writes the fare as `Q 300.00` and the surcharge as `Q300.00`, and has to be read
-back with the same details.
+amount may still be a surcharge. The details and the total decide, and if two divisions pass, the line is
+ambiguous. That's so for `LONBANYCQ300.00BALONQ500.00USD800.00END` with `LON-NYC:Q NYC-LON:Q`, where the
+300.00 may be a fare, or a surcharge on a journey that costs 500.00.
+
+A receipt writes the fare as `Q 300.00` and the surcharge as `Q300.00`, and has to be read back with the
+same details.
 
 ## A price for each flight
 A flight's price is its share of the fare that covers it, plus its own surcharges. A fare is shared
@@ -217,8 +192,57 @@ A gap's index makes no difference to prices, and wrapping goes by the reading's 
 index or amount in a reading aborts the process. **True sizes and valid UTF-8 text are still your duty.**
 A wrong size can crash the process, and bad text aborts it.
 
+## Running out of memory
+The process aborts if memory runs out, unless the call is inside `fareline_TRY`. Give it a heap, and a call that stops
+frees all of that heap's memory, including any earlier results that were made with it.
+
+**A result that's made with a heap has to be freed with that heap,** inside `fareline_TRY` too. A plain
+drop, as in the first program, would abort the process. That goes for problems, messages, prices and
+receipts as well as readings.
+
+```c
+#include <stdio.h>
+#include <string.h>
+#include "fareline.h"
+
+static void explain_within(size_t max_bytes, const char *line) {
+  const fareline_Bytes bytes = {(const uint8_t *)line, strlen(line)};
+  const fareline_Flight flights[] = {{.from = {"LON"}, .to = {"NYC"}}, {.from = {"NYC"}, .to = {"LON"}}};
+  const fareline_FlightSlice itinerary = {flights, 2};
+
+  fareline_Heap heap = {.limit = max_bytes};  // With a limit of 0, it takes what malloc will give.
+  fareline_ReadingOrProblem result;
+  fareline_TryStatus status =
+      fareline_TRY(&heap, result = fareline_explain(bytes, itinerary, fareline_default_max_steps));
+
+  if (status != fareline_RETURNED) {
+    // There's no result, and nothing to free. The next call needs a new heap.
+    puts(status == fareline_OUT_OF_MEMORY ? "out of memory" : fareline_stopped());
+  } else if (result.kind == fareline_ReadingOrProblem_failed) {
+    puts("refused");
+    fareline_TRY(&heap, fareline_drop_Problem(&result.failed));
+  } else {
+    printf("%.*s\n", (int)result.ok.spaced_line.size, result.ok.spaced_line.data);
+    fareline_TRY(&heap, fareline_drop_Reading(&result.ok));
+  }
+}
+
+int main(void) {
+  explain_within(100, "LONBANYCBALONY450.00USD450.00END");
+  explain_within(1000000, "LONBANYCBALONY450.00USD450.00END");
+  explain_within(1000000, "LONBANYCY1375.00BALONY1375.00USD1750.00END");
+}
+```
+```text
+out of memory
+LON BA NYC BA LON Y 450.00 USD450.00 END
+refused
+```
+A heap serves one call at a time, and mustn't be moved once it's used. fareline_rt.h has the other rules.
+
 ## The dialect
-A line is the first city, then any of the pieces below, and then the total.
+A line is the first city, then any of the pieces below, and then the total. A line ends in only one total,
+so its divisions differ only in what comes before that.
 
 | Piece | Example | Rule |
 |-|-|-|
@@ -247,13 +271,11 @@ receipt is never ambiguous, though if the name Q was given, it needs the same de
 
 ## What's proved
 These hold for every line, itinerary and set of details, and what they say of `explain` goes for
-`explain_with_details` too. A *division* is one way to cut the line into the pieces in the table above.
-It *passes* if it follows that table's rules and the itinerary, agrees with any details, and adds up to
-the stated total.
+`explain_with_details` too.
 
 - **A reading is never a guess.** One is returned only if exactly one division passes. A line with a
   mistake in it can still pass, as "Fare names and carriers" shows.
-- **A line with one reading is explained, and a line with more is reported as `ambiguous`,** unless the
+- **A line is explained if one division passes, and is reported as `ambiguous` if more do,** unless the
   itinerary or a detail is bad, or the steps run out. The two readings that come with `ambiguous` are of
   different divisions, which both pass.
 - **No reading contradicts a fare name or carrier that you gave,** even one that comes with `ambiguous`.
@@ -288,27 +310,61 @@ the stated total.
 and amounts. Pricing refuses it just as "A price for each flight" says, and any prices that it gives are
 fair shares that add up to its total. Nothing checks that such a reading still says what its line does.
 
-The claims are in fareline.stet and proved.stet. They state the dialect apart from the code, in four
-files: src/syntax.stet for how pieces are written, src/rules.stet for their order, src/agreement.stet for
-when they agree with details, and src/meaning.stet for what a reading says about them. What makes a price
-fair is at the top of src/price.stet. The proofs can't show that those match this page, or the backend.
-The longer proofs are in src/proofs/.
+The claims state the dialect and the rules apart from the code, in the files that are listed under "A map of
+the files". The proofs can't show that those match this page, or the backend.
 
 ## What's only tested
-- That a short ticket needs few steps, that the default settles a sample of tickets with up to 16 fares
-  of up to nine digits, and that very long and hostile lines finish. The time and memory that a step
-  takes have only been measured by hand.
-- That the default settles a ticket of 100,000 fares like the example's with every name given, and finds
-  the wrong name among 1,000.
-- A problem's message.
-- Where a receipt has its spaces, and so that paper 23 wide will always do. Also that its rows are as
-  full as they can be, and that it reads back with no ambiguity.
-- That the two readings of an ambiguous line look different.
-- The C interface and the small caller. test/hosts.sh runs them under sanitizers, on two threads with
+These have tests, but no proof:
+
+- A short ticket needs few steps, the default settles a sample of tickets with up to 16 fares of up to nine
+  digits, and very long and hostile lines finish. The time and memory that a step takes have only been
+  measured by hand, as have the figures under "What to know first".
+- The default settles a ticket of 100,000 fares like the example's with every name given, and finds the
+  wrong name among 1,000.
+- A problem's message describes that problem.
+- A receipt has its spaces in the right places, so paper 23 wide will always do. Its rows are as full as
+  they can be, and it reads back with no ambiguity.
+- The two readings of an ambiguous line look different.
+- The C interface and the small caller work. test/hosts.sh runs them under sanitizers, on two threads with
   small stacks, short of memory, and on lines of up to 100,000 flights. It also checks that the interface
   lets any index or amount in a reading through, and runs the two whole programs on this page.
 
 As a check on the claims' dialect, generated lines, sound and damaged, are compared with a slow reader
-in tests/model.tests, which lists every division and gives every field of each reading. They're
+in tests/model.tests, which lists every division and gives every field of its reading. They're
 tried with no details, right ones and wrong ones, and with fares named Q. Prices are compared with its
 own, which deal out each fare a cent at a time.
+
+## A map of the files
+Start at fareline.stet, which has the calls that C can make. They use these files in src/, in about this
+order:
+
+| File | What it does |
+|-|-|
+| booking.stet | It holds the flights and their details. |
+| dialect.stet | It cuts off the total, and finds each piece that may start at a place in the line. |
+| route.stet, standing.stet | They say whether a piece may come next, by the itinerary and by the details. |
+| lattice.stet | It builds a graph whose paths are the divisions that follow the itinerary and agree. |
+| blame.stet | It finds what's at fault if there are none. |
+| search.stet, sums.stet | They find up to two paths that add up to the total. |
+| budget.stet | It counts the steps that all of that takes. |
+| assembly.stet, reading.stet | The first turns a division into a reading, and the second says what a reading is. |
+| price.stet, receipt.stet | They price each flight, and space and wrap the line. |
+
+Five more files in src/ are only for claims. They look like the code that they check, but have to stay
+apart from it, or one slip would change both. The same goes for tests/model.tests.
+
+| File | What it states |
+|-|-|
+| promises.stet | It says what's promised of each reading and each problem. |
+| syntax.stet, rules.stet | They say how pieces are written, and in what order they may come. |
+| agreement.stet | It says when pieces agree with details. |
+| meaning.stet | It says what a reading has to say about its pieces. |
+
+What makes a price fair is at the top of src/price.stet. proved.stet has the claims about steps, and those
+that compare calls. The longer proofs are in src/proofs/, and Stet keeps the results of slow searches in
+proofs/found/.
+
+A module's tests are beside it, with their helpers in src/helpers.tests, and tests/ has more for the whole
+library. hosts/c/ has the small caller and the tests from C, which test/hosts.sh runs. NOTES.md has the
+rules that must always hold. To check a change, run `stet prove --thorough`, and then
+`stet test --thorough --scripts`.
