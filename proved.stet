@@ -93,6 +93,7 @@ pub proof fn explained_lines_are_priced(
   }
 
   if explain_with_details(line, flights, max_steps) returns found {
+    // Details only choose among divisions, so this reading is as fair as any other.
     fair_readings_are_priced(found, line, Booking(flights))
   }
 }

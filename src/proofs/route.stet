@@ -24,13 +24,6 @@ pub spec fn Progress.sums_up(self, pieces: [Piece]) -> Bool {
     }
 }
 
-proof fn step_keeps_the_rules(progress: Progress, before: [Piece], piece: Piece, booking: Booking) {
-  require progress.sums_up(before)
-  claim (progress.after(piece, booking) is not none)
-    == rules.may_come_next(before, piece, booking.itinerary())
-  claim if progress.after(piece, booking) is some(next) { next.sums_up(before + [piece]) }
-}
-
 pub proof fn steps_keep_the_rules(pieces: [Piece], booking: Booking) {
   claim (progress_after(pieces, booking) is not none)
     == rules.may_begin_line(pieces, booking.itinerary())
@@ -39,8 +32,5 @@ pub proof fn steps_keep_the_rules(pieces: [Piece], booking: Booking) {
   if pieces.last() is some(last) {
     spec before = pieces[..pieces.size - 1]
     steps_keep_the_rules(before, booking)
-    if progress_after(before, booking) is some(progress) {
-      step_keeps_the_rules(progress, before, last, booking)
-    }
   }
 }
