@@ -108,6 +108,7 @@ export fn explain_with_details(
   }
 
   booking = Booking(flights)
+  prove promises.flaw_in(booking) is none
   (body, total) = dialect.cut_total(line) else fail :no_total
   var budget = Budget(max_steps)
   divisions = {

@@ -100,7 +100,7 @@ spec fn DividedLine.is_assembled_as(self, found: Reading, booking: Booking) -> B
 }
 
 // The first thing that's wrong with the booking itself.
-spec fn flaw_in(booking: Booking) -> Problem? {
+pub spec fn flaw_in(booking: Booking) -> Problem? {
   if booking.itinerary().size == 0 { return :no_flights }
   if booking.itinerary().find_where(has_bad_code) is some(index) { return :bad_flight(index) }
   if booking.details().find_where(has_bad_detail) is some(index) { return :bad_detail(index) }
