@@ -193,8 +193,8 @@ index or amount in a reading aborts the process. **True sizes and valid UTF-8 te
 A wrong size can crash the process, and bad text aborts it.
 
 ## Running out of memory
-The process aborts if memory runs out, unless the call is inside `fareline_TRY`. Give it a heap, and a call that stops
-frees all of that heap's memory, including any earlier results that were made with it.
+The process aborts if memory runs out, unless the call is inside `fareline_TRY`. Give it a heap, and a call
+that stops frees all of that heap's memory, including any earlier results that were made with it.
 
 **A result that's made with a heap has to be freed with that heap,** inside `fareline_TRY` too. A plain
 drop, as in the first program, would abort the process. That goes for problems, messages, prices and
